@@ -1,0 +1,21 @@
+# Notes
+
+## Open questions about the spec
+The spec is a short brief, so these are decisions that the owner may want to change.
+- **Are places booked for each evening, or for the whole effort?** For each evening, the same number
+  every time. An unused place doesn't carry over.
+- **What happens when the goal is reached early?** The neighbors finish that evening and book no
+  more, so the evenings after it add no unused appointments.
+- **Does every capture change a cat's readiness, or only the first?** Only the first. A cat that's
+  already neutered counts as having been caught once.
+- **Is a trap reset after a neutered cat enters it?** No. It stays occupied until the evening ends.
+- **When is a newly neutered cat back?** By the next trapping evening, which needn't be the next day.
+
+## Rules that must always hold
+1. A cat occupies at most one trap in an evening, and a trap holds at most one cat.
+2. The colony's total never changes.
+3. New captures never exceed the veterinary places booked.
+4. The suggested number of evenings is the smallest that reaches the requested chance, if any within
+   the limit does.
+5. The odds are exact, and the printed odds never promise more than the exact ones.
+6. We're never told that a trap or an evening helps more when it doesn't.
