@@ -1,0 +1,72 @@
+// Exact odds and averages, and how they're printed.
+import big { Nat }
+import ./percent { Percent, hundredths_in_all }
+
+// Isn't kept in lowest terms, since reducing is slow. So use `compare` and not `==`.
+pub data Fraction { numerator: Nat, denominator: Nat } where not denominator.is_zero()
+
+pub fn nat(number: Int) -> Nat {
+  require number >= 0
+  claim result.value() == number
+
+  Nat.from_u64(u64(number))
+}
+
+pub spec fn Fraction.is_above(self, other: Fraction) -> Bool {
+  @numerator.value() * other.denominator.value() > other.numerator.value() * @denominator.value()
+}
+
+pub spec fn Fraction.is_at_least(self, chance: Percent) -> Bool {
+  @numerator.value() * 10_000 >= chance.hundredths * @denominator.value()
+}
+
+// Returns -1, 0 or 1, as this is less than, equal to or more than `other`.
+pub fn Fraction.compare(self, other: Fraction) -> Int {
+  claim (result > 0) == @is_above(other)
+  claim (result < 0) == other.is_above(self)
+
+  @numerator.mul(other.denominator).compare(other.numerator.mul(@denominator))
+}
+
+pub fn Fraction.reaches(self, chance: Percent) -> Bool {
+  claim result == @is_at_least(chance)
+
+  @rounded_down(hundredths_in_all).compare(nat(chance.hundredths)) >= 0
+}
+
+// Returns how many whole parts this holds, if one is divided into `parts`.
+fn Fraction.rounded_down(self, parts: Size) -> Nat {
+  claim result.value() * @denominator.value() <= @numerator.value() * parts
+  claim (result.value() + 1) * @denominator.value() > @numerator.value() * parts
+
+  divide(@numerator.mul(nat(parts)), @denominator)
+}
+
+// Rounds down, so that 100.00% means certain, and odds never seem to reach a chance that they miss.
+pub fn Fraction.percent_text(self) -> Text {
+  hundredths = @rounded_down(hundredths_in_all)
+  if hundredths.is_zero() and not @numerator.is_zero() { return "<0.01%" }
+  "{with_two_places(hundredths)}%"
+}
+
+// Rounds to the nearest hundredth, and a half goes up.
+pub fn Fraction.decimal_text(self) -> Text {
+  with_two_places(@rounded_down(200).add(nat(1)).shr(1))
+}
+
+// Returns the fraction in lowest terms, as in "3/8", or a whole number by itself.
+pub fn Fraction.exact_text(self) -> Text {
+  common = @numerator.gcd(@denominator)
+  numerator = divide(@numerator, common)
+  if common == @denominator { "{numerator}" } else { "{numerator}/{divide(@denominator, common)}" }
+}
+
+fn divide(dividend: Nat, divisor: Nat) -> Nat {
+  division = dividend.div_rem(divisor) else panic("a divisor is never zero")
+  division.quotient
+}
+
+fn with_two_places(hundredths: Nat) -> Text {
+  digits = hundredths.decimal().pad_start(3, '0')
+  "{digits[..digits.size - 2]}.{digits[digits.size - 2..]}"
+}
