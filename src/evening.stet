@@ -1,0 +1,133 @@
+// The exact odds of each catch on one evening.
+//
+// Each cat decides for itself whether to come, and traps.stet says what happens to those that do.
+// Odds are kept as whole weights over one denominator, so that no fraction has to be reduced.
+import big { Nat }
+import ./colony { Catch, Colony }
+import ./counting { Counting, convolve, weighted_sum }
+import ./fraction { nat }
+import ./percent { Percent, hundredths_in_all }
+import ./traps { Crowd, Resources }
+
+// The chance that a cat tries to enter a trap on an evening, before and after its first capture.
+pub data Readiness { before: Percent, after: Percent }
+
+pub data Habits { bold: Readiness, shy: Readiness }
+
+pub data Outcome { caught: Catch, weight: Nat }
+
+// What every evening at one colony has in common.
+pub type Evening {
+  pub readonly resources: Resources,
+  pub readonly denominator: Nat,  // The weights of an evening's outcomes add up to this.
+  habits: Habits,
+  counting: Counting,
+  catching: List<List<List<Nat>>>,  // See `catching_table`.
+}
+
+pub fn Evening.new(colony: Colony, habits: Habits, resources: Resources) -> Evening {
+  claim result.resources == resources
+
+  counting = Counting(colony.total())
+  decisions = nat(hundredths_in_all / habits.unit()).pow(colony.total())
+  Evening {
+    resources,
+    denominator: decisions.mul(counting.orders(colony.total())),
+    habits,
+    catching: catching_table(colony, resources, counting),
+    counting,
+  }
+}
+
+// Returns each catch that can happen. The colony is the one that was given to `new`, as it was then
+// or after any catches.
+pub fn Evening.outcomes(self, colony: Colony) -> List<Outcome> {
+  claim every outcome in result { is_possible(outcome.caught, colony, @resources) }
+
+  neutered_turnout = convolve(
+    @turnout(colony.bold.neutered, @habits.bold.after),
+    @turnout(colony.shy.neutered, @habits.shy.after),
+  )
+
+  // The same table without its last index, since it no longer matters how many neutered cats come.
+  catching = @catching.map(rows => {
+    rows[..colony.unneutered() + 1].map(row => weighted_sum(neutered_turnout, row))
+  })
+
+  bold_turnout = @turnout(colony.bold.unneutered(), @habits.bold.before)
+  shy_turnout = @turnout(colony.shy.unneutered(), @habits.shy.before)
+  most = min(@resources.traps, @resources.places)
+  var found = List<Outcome>()
+  for bold in 0..=min(colony.bold.unneutered(), most) {
+    for shy in 0..=min(colony.shy.unneutered(), most - bold) {
+      sets = convolve(@choosing(bold, bold_turnout), @choosing(shy, shy_turnout))
+      weight = weighted_sum(sets, catching[bold + shy])
+      if not weight.is_zero() { found.push(Outcome { caught: Catch { bold, shy }, weight }) }
+    }
+  }
+
+  if total_weight(found) != @denominator { panic("an evening's odds don't add up to one") }
+  found
+}
+
+pub spec fn is_possible(caught: Catch, colony: Colony, resources: Resources) -> Bool {
+  caught.bold <= colony.bold.cats - colony.bold.neutered
+    and caught.shy <= colony.shy.cats - colony.shy.neutered
+    and caught.bold + caught.shy <= resources.traps
+    and caught.bold + caught.shy <= resources.places
+}
+
+// At `[k][u][n]`, this counts the orders in which one given set of k cats are the new captures,
+// when u unneutered cats and n neutered ones come.
+fn catching_table(
+  colony: Colony,
+  resources: Resources,
+  counting: Counting,
+) -> List<List<List<Nat>>> {
+  most = min(colony.unneutered(), min(resources.traps, resources.places))
+  var table = List.filled(most + 1, List.filled_by(colony.unneutered() + 1, unneutered => {
+    List.filled(colony.total() - unneutered + 1, Nat.zero())
+  }))
+
+  for unneutered in 0..=colony.unneutered() {
+    for neutered in 0..=colony.total() - unneutered {
+      crowd = Crowd { unneutered, neutered }
+      for trapped in traps.fillings(crowd, resources) {
+        edit orders = table[trapped.unneutered][unneutered][neutered]
+        orders = orders.add(traps.orders_filling(trapped, crowd, resources, counting))
+      }
+    }
+  }
+
+  table
+}
+
+// The largest step that every chance is a multiple of. Counting in those keeps the weights short.
+fn Habits.unit(self) -> Int {
+  var unit = hundredths_in_all
+  for chance in [@bold.before, @bold.after, @shy.before, @shy.after] {
+    unit = unit.gcd(chance.hundredths)
+  }
+
+  unit
+}
+
+// Returns the weight of each number of these cats coming, from none to all of them.
+fn Evening.turnout(self, cats: Size, chance: Percent) -> List<Nat> {
+  comes = nat(chance.hundredths / @habits.unit())
+  stays_away = nat((hundredths_in_all - chance.hundredths) / @habits.unit())
+  List.filled_by(cats + 1, coming => {
+    @counting.choices(cats, coming).mul(comes.pow(coming)).mul(stays_away.pow(cats - coming))
+  })
+}
+
+// Multiplies each weight by the number of ways to choose `caught` of the cats that come.
+fn Evening.choosing(self, caught: Int, turnout: [Nat]) -> List<Nat> {
+  List.filled_by(turnout.size, coming => turnout[coming].mul(@counting.choices(coming, caught)))
+}
+
+fn total_weight(outcomes: [Outcome]) -> Nat {
+  var total = Nat.zero()
+  for outcome in outcomes { total = total.add(outcome.weight) }
+  total
+}

@@ -1,0 +1,48 @@
+import ./fraction { Fraction }
+import ./model
+import ./samples { Sample, colony_of, habits }
+
+// Lists each catch as its bold cats, its shy cats and its odds.
+fn catches(colony: Colony, chances: Habits, resources: Resources) -> Text {
+  evening = Evening(colony, chances, resources)
+  evening.outcomes(colony)
+    .map(outcome => {
+      odds = Fraction { numerator: outcome.weight, denominator: evening.denominator }
+      "{outcome.caught.bold}+{outcome.caught.shy}:{odds.exact_text()}"
+    })
+    .join(" ")
+}
+
+test "two neutered cats that always come compete with a shy one that comes half the time" {
+  colony = colony_of((2, 2), (1, 0))
+  chances = habits((0, 10_000), (5000, 0))
+  expect catches(colony, chances, Resources { traps: 1, places: 1 }) == "0+0:5/6 0+1:1/6"
+  expect catches(colony, chances, Resources { traps: 2, places: 1 }) == "0+0:2/3 0+1:1/3"
+  expect catches(colony, chances, Resources { traps: 3, places: 1 }) == "0+0:1/2 0+1:1/2"
+}
+
+test "spare traps catch no more cats than there are places" {
+  always_come = habits((10_000, 10_000), (10_000, 10_000))
+  expect catches(colony_of((2, 0), (1, 0)), always_come, Resources { traps: 3, places: 1 })
+    == "0+1:1/3 1+0:2/3"
+}
+
+test "an evening's odds are those of following each cat" (sample: Sample) {
+  colony = sample.colony()
+  var expected = Map<Catch, Nat>()
+  for cats, weight in model.one_evening(sample.cats(), sample.traps, sample.places) {
+    if weight.is_zero() { continue }
+    bold = cats.count(cat => cat.is_bold and cat.is_neutered) - colony.bold.neutered
+    shy = cats.count(cat => not cat.is_bold and cat.is_neutered) - colony.shy.neutered
+    edit total = expected.get_or_insert(Catch { bold, shy }, Nat.zero())
+    total = total.add(weight)
+  }
+
+  evening = Evening(colony, sample.habits, sample.resources())
+  outcomes = evening.outcomes(colony)
+  expect outcomes.size == expected.size
+  for outcome in outcomes {
+    expect expected.get(outcome.caught)?.mul(evening.denominator)
+      == outcome.weight.mul(model.all_ways(sample.members.size))
+  }
+}

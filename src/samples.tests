@@ -1,0 +1,52 @@
+// Small colonies for tests to generate, in both the program's form and the model's.
+import ./colony { Colony, Group }
+import ./evening { Habits, Readiness }
+import ./model { Cat }
+import ./percent { Hundredths, Percent }
+import ./traps { Resources }
+
+pub data Member { is_bold: Bool, is_neutered: Bool }
+pub type Members = List<Member> where it.size <= 5
+pub type Few = Int where 1 <= it <= 4
+
+pub data Sample { members: Members, habits: Habits, traps: Few, places: Few }
+
+pub fn habits(bold: (Hundredths, Hundredths), shy: (Hundredths, Hundredths)) -> Habits {
+  Habits { bold: readiness(bold), shy: readiness(shy) }
+}
+
+fn readiness(chances: (Hundredths, Hundredths)) -> Readiness {
+  Readiness { before: Percent { hundredths: chances.0 }, after: Percent { hundredths: chances.1 } }
+}
+
+// Each pair is the number of cats, and how many of those are neutered.
+pub fn colony_of(bold: (Size, Size), shy: (Size, Size)) -> Colony {
+  Colony {
+    bold: Group { cats: bold.0, neutered: bold.1 },
+    shy: Group { cats: shy.0, neutered: shy.1 },
+  }
+}
+
+pub fn Sample.colony(self) -> Colony {
+  colony_of(
+    (@members.count(cat => cat.is_bold), @members.count(cat => cat.is_bold and cat.is_neutered)),
+    (
+      @members.count(cat => not cat.is_bold),
+      @members.count(cat => not cat.is_bold and cat.is_neutered),
+    ),
+  )
+}
+
+pub fn Sample.resources(self) -> Resources { Resources { traps: @traps, places: @places } }
+
+pub fn Sample.cats(self) -> List<Cat> {
+  @members.map(member => {
+    chances = if member.is_bold { @habits.bold } else { @habits.shy }
+    Cat {
+      is_bold: member.is_bold,
+      is_neutered: member.is_neutered,
+      before: chances.before.hundredths,
+      after: chances.after.hundredths,
+    }
+  })
+}
