@@ -50,3 +50,54 @@ fn pass_traps(
 fn factorial(n: Int) -> Int {
   if n == 0 { 1 } else { n * factorial(n - 1) }
 }
+
+// Weights over one denominator: of reaching the goal, and of the average counts.
+pub data Totals { denominator: Nat, done: Nat, caught: Nat, booked: Nat, unused: Nat }
+
+// One way that the effort may have gone so far.
+data Story { cats: List<Cat>, caught: Int = 0, booked: Int = 0, unused: Int = 0 }
+
+pub fn follow(cats: [Cat], traps: Int, places: Int, goal: Int, evenings: Int) -> Totals {
+  var stories = Map.of_pairs([(Story { cats }, Nat.from_u64(1))])
+  var seen = Map<List<Cat>, Map<List<Cat>, Nat>>()
+  for _ in 0..evenings {
+    var next = Map<Story, Nat>()
+    for story, weight in stories {
+      if story.caught >= goal {
+        edit total = next.get_or_insert(story, Nat.zero())
+        total = total.add(weight.mul(all_ways(cats.size)))
+        continue
+      }
+
+      if not seen.has(story.cats) { seen[story.cats] = one_evening(story.cats, traps, places) }
+      for later, ways in seen[story.cats] {
+        caught = later.count(cat => cat.is_neutered) - story.cats.count(cat => cat.is_neutered)
+        longer = Story {
+          cats: later,
+          caught: story.caught + caught,
+          booked: story.booked + places,
+          unused: story.unused + places - caught,
+        }
+
+        edit total = next.get_or_insert(longer, Nat.zero())
+        total = total.add(weight.mul(ways))
+      }
+    }
+
+    stories = next
+  }
+
+  Totals {
+    denominator: add_up(stories, _ => 1),
+    done: add_up(stories, story => if story.caught >= goal { 1 } else { 0 }),
+    caught: add_up(stories, story => story.caught),
+    booked: add_up(stories, story => story.booked),
+    unused: add_up(stories, story => story.unused),
+  }
+}
+
+fn add_up(stories: Map<Story, Nat>, amount: fn(Story) -> Int) -> Nat {
+  var sum = Nat.zero()
+  for story, weight in stories { sum = sum.add(weight.mul(Nat.from_u64(u64(amount(story))))) }
+  sum
+}

@@ -1,15 +1,17 @@
 // Small colonies for tests to generate, in both the program's form and the model's.
 import ./colony { Colony, Group }
 import ./evening { Habits, Readiness }
+import ./forecast { Effort }
 import ./model { Cat }
 import ./percent { Hundredths, Percent }
 import ./traps { Resources }
 
 pub data Member { is_bold: Bool, is_neutered: Bool }
 pub type Members = List<Member> where it.size <= 5
+pub type Spare = Int where 0 <= it <= 2
 pub type Few = Int where 1 <= it <= 4
 
-pub data Sample { members: Members, habits: Habits, traps: Few, places: Few }
+pub data Sample { members: Members, habits: Habits, traps: Few, places: Few, cats_to_spare: Spare }
 
 pub fn habits(bold: (Hundredths, Hundredths), shy: (Hundredths, Hundredths)) -> Habits {
   Habits { bold: readiness(bold), shy: readiness(shy) }
@@ -49,4 +51,12 @@ pub fn Sample.cats(self) -> List<Cat> {
       after: chances.after.hundredths,
     }
   })
+}
+
+pub fn Sample.goal(self) -> Int {
+  max(@members.count(cat => not cat.is_neutered) - @cats_to_spare, 0)
+}
+
+pub fn Sample.effort(self) -> Effort {
+  Effort { colony: @colony(), habits: @habits, resources: @resources(), goal: @goal() }
 }
