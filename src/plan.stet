@@ -1,0 +1,77 @@
+// Chooses how many evenings to plan for.
+import ./forecast { Effort, Forecast, Outlook }
+import ./percent { Percent }
+
+pub data Request {
+  effort: Effort,
+  chance: Percent,     // The chance of reaching the goal that the neighbors want.
+  max_evenings: Size,  // The most that may be suggested.
+  evenings: Size?,     // The number that they have in mind, if any.
+}
+
+pub data Plan {
+  outlooks: List<Outlook>,  // After no evenings, one evening and so on.
+  suggested: Size?,
+  evenings: Size,  // The number that was asked for, or else suggested, or else the limit.
+}
+
+pub fn Plan.new(request: Request) -> Plan {
+  claim every evenings, outlook in result.outlooks { outlook.evenings == evenings }
+  claim result.evenings == (request.evenings else result.suggested else request.max_evenings)
+  claim result.evenings < result.outlooks.size
+
+  // The suggestion is within the limit and reaches the chance, and no fewer evenings do.
+  claim if result.suggested is some(suggested) {
+    suggested <= request.max_evenings
+      and suggested < result.outlooks.size
+      and result.outlooks[suggested].odds.is_at_least(request.chance)
+      and all_miss(result.outlooks, suggested, request.chance)
+  }
+
+  // There's no suggestion only if every number within the limit was tried, and fell short.
+  claim if result.suggested is none {
+    all_miss(result.outlooks, request.max_evenings + 1, request.chance)
+  }
+
+  var forecast = Forecast(request.effort)
+  var outlooks: List<Outlook> = [forecast.outlook()]
+  var suggested: Size? = none
+  for evenings in 0..=request.max_evenings {
+    invariant is_history(outlooks, forecast)
+    invariant suggested is none and all_miss(outlooks, evenings, request.chance)
+
+    follow(edit forecast, edit outlooks, evenings)
+    if outlooks[evenings].odds.reaches(request.chance) {
+      suggested = evenings
+      break
+    }
+  }
+
+  planned = request.evenings else suggested else request.max_evenings
+  follow(edit forecast, edit outlooks, planned)
+  Plan { outlooks, suggested, evenings: planned }
+}
+
+spec fn all_miss(outlooks: [Outlook], count: Int, chance: Percent) -> Bool {
+  count <= outlooks.size and every at in 0..count { not outlooks[at].odds.is_at_least(chance) }
+}
+
+spec fn is_history(outlooks: [Outlook], forecast: Forecast) -> Bool {
+  outlooks.size == forecast.evenings + 1
+    and every evenings, outlook in outlooks { outlook.evenings == evenings }
+}
+
+// Adds evenings to the forecast, and their outlooks to the list, until there are at least this
+// many.
+fn follow(edit forecast: Forecast, edit outlooks: List<Outlook>, evenings: Int) {
+  proved require is_history(outlooks, forecast)
+  claim is_history(outlooks, forecast) and evenings < outlooks.size
+  claim outlooks[..(old outlooks).size] == old outlooks
+
+  while forecast.evenings < evenings {
+    invariant is_history(outlooks, forecast) and outlooks[..(old outlooks).size] == old outlooks
+
+    forecast.add_evening()
+    outlooks.push(forecast.outlook())
+  }
+}

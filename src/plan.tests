@@ -1,0 +1,47 @@
+import ./fraction { Fraction, nat }
+import ./model
+import ./percent { Hundredths }
+import ./samples { Sample, Spare, colony_of, habits }
+import ./traps { Resources }
+
+// One cat that's caught on half of all evenings, so the odds go 50%, 75%, 87.5% and so on.
+const coin_toss = Effort {
+  colony: colony_of((0, 0), (1, 0)),
+  habits: habits((0, 0), (5000, 0)),
+  resources: Resources { traps: 1, places: 1 },
+  goal: 1,
+}
+
+fn plan_for(hundredths: Hundredths, max_evenings: Size, evenings: Size?) -> (Size?, Size) {
+  plan = Plan(Request { effort: coin_toss, chance: Percent { hundredths }, max_evenings, evenings })
+  (plan.suggested, plan.evenings)
+}
+
+test plan_for {
+  0, 9, none       => (0, 0)
+  8750, 9, none    => (3, 3)
+  8751, 9, none    => (4, 4)
+  8750, 3, none    => (3, 3)
+  8750, 2, none    => (none, 2)
+  8750, 0, none    => (none, 0)
+  8750, 9, 1       => (3, 1)
+  8750, 2, 5       => (none, 5)
+  // A float would have rounded these odds up to certainty.
+  10_000, 80, none => (none, 80)
+}
+
+test "the suggestion is the first that's enough in the model" (
+  sample: Sample,
+  chance: Percent,
+  extra_evenings: Spare,
+) {
+  max_evenings = 1 + extra_evenings
+  wanted = Fraction { numerator: nat(chance.hundredths), denominator: nat(10_000) }
+  expected = List.filled_by(max_evenings + 1, evenings => evenings).find_where(evenings => {
+    totals = model.follow(sample.cats(), sample.traps, sample.places, sample.goal(), evenings)
+    totals.done.mul(wanted.denominator).compare(wanted.numerator.mul(totals.denominator)) >= 0
+  })
+
+  plan = Plan(Request { effort: sample.effort(), chance, max_evenings, evenings: none })
+  expect plan.suggested == expected
+}
