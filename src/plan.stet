@@ -1,6 +1,9 @@
-// Chooses how many evenings to plan for.
+// Chooses how many evenings to plan for, and tries the plan with another trap or evening.
+import ./advice { Advice }
 import ./forecast { Effort, Forecast, Outlook }
+import ./fraction { Fraction }
 import ./percent { Percent }
+import ./traps { Resources }
 
 pub data Request {
   effort: Effort,
@@ -13,6 +16,7 @@ pub data Plan {
   outlooks: List<Outlook>,  // After no evenings, one evening and so on.
   suggested: Size?,
   evenings: Size,  // The number that was asked for, or else suggested, or else the limit.
+  advice: Advice,
 }
 
 pub fn Plan.new(request: Request) -> Plan {
@@ -48,8 +52,21 @@ pub fn Plan.new(request: Request) -> Plan {
   }
 
   planned = request.evenings else suggested else request.max_evenings
-  follow(edit forecast, edit outlooks, planned)
-  Plan { outlooks, suggested, evenings: planned }
+  follow(edit forecast, edit outlooks, planned + 1)
+  advice = Advice(
+    planned: outlooks[planned].odds,
+    with_trap: odds_with_another_trap(request.effort, planned),
+    with_evening: outlooks[planned + 1].odds,
+  )
+
+  Plan { outlooks, suggested, evenings: planned, advice }
+}
+
+fn odds_with_another_trap(effort: Effort, evenings: Size) -> Fraction {
+  resources = Resources { ..effort.resources, traps: effort.resources.traps + 1 }
+  var forecast = Forecast(Effort { ..effort, resources })
+  for _ in 0..evenings { forecast.add_evening() }
+  forecast.outlook().odds
 }
 
 spec fn all_miss(outlooks: [Outlook], count: Int, chance: Percent) -> Bool {

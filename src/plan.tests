@@ -45,3 +45,15 @@ test "the suggestion is the first that's enough in the model" (
   plan = Plan(Request { effort: sample.effort(), chance, max_evenings, evenings: none })
   expect plan.suggested == expected
 }
+
+fn model_odds(sample: Sample, traps: Int, evenings: Int) -> Text {
+  totals = model.follow(sample.cats(), traps, sample.places, sample.goal(), evenings)
+  Fraction { numerator: totals.done, denominator: totals.denominator }.exact_text()
+}
+
+test "another trap and another evening have the model's odds" (sample: Sample, evenings: Spare) {
+  chance = Percent { hundredths: 9000 }
+  advice = Plan(Request { effort: sample.effort(), chance, max_evenings: 3, evenings }).advice
+  expect advice.with_trap.exact_text() == model_odds(sample, sample.traps + 1, evenings)
+  expect advice.with_evening.exact_text() == model_odds(sample, sample.traps, evenings + 1)
+}

@@ -1,0 +1,34 @@
+// Decides whether another trap or another evening helps more.
+import ./fraction { Fraction }
+
+pub type Verdict = trap | evening | equal | neither
+
+// The odds of reaching the goal with each addition to a plan.
+pub data Advice { with_trap: Fraction, with_evening: Fraction, verdict: Verdict }
+
+// An addition helps only if it raises the odds above those of the plan as it is.
+pub fn Advice.new(planned: Fraction, with_trap: Fraction, with_evening: Fraction) -> Advice {
+  claim result.with_trap == with_trap and result.with_evening == with_evening
+  claim match result.verdict {
+    :trap => with_trap.is_above(planned) and with_trap.is_above(with_evening)
+    :evening => with_evening.is_above(planned) and with_evening.is_above(with_trap)
+    :equal => with_trap.is_above(planned)
+      and with_evening.is_above(planned)
+      and not with_trap.is_above(with_evening)
+      and not with_evening.is_above(with_trap)
+    :neither => not with_trap.is_above(planned) and not with_evening.is_above(planned)
+  }
+
+  trap_lead = with_trap.compare(with_evening)
+  verdict: Verdict = if with_trap.compare(planned) <= 0 and with_evening.compare(planned) <= 0 {
+    :neither
+  } else if trap_lead > 0 {
+    :trap
+  } else if trap_lead < 0 {
+    :evening
+  } else {
+    :equal
+  }
+
+  Advice { with_trap, with_evening, verdict }
+}

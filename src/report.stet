@@ -1,0 +1,96 @@
+// Puts a plan into words.
+import unicode
+import ./advice { Advice, Verdict }
+import ./colony { Group }
+import ./evening { Readiness }
+import ./forecast { Effort, Outlook }
+import ./plan { Plan, Request }
+
+pub fn text(request: Request, plan: Plan) -> Text {
+  var sections: List<Text> = [colony_table(request.effort), aims(request.effort)]
+
+  last_row = max(plan.evenings, plan.suggested else request.max_evenings)
+  if last_row > 0 {
+    sections.push(evenings_table(plan.outlooks[1..last_row + 1]))
+  }
+
+  sections.push(suggestion(request, plan))
+  sections.push(expectations(plan.outlooks[plan.evenings]))
+  sections.push(comparison(plan.advice))
+  sections.join("\n")
+}
+
+// Repeats what was entered, so that a slip such as 0.5 for 50% gets noticed.
+fn colony_table(effort: Effort) -> Text {
+  unicode.format_table(
+    [
+      ["Kind", "Cats", "Neutered", "Enters a trap", "After a capture"],
+      group_row("Bold", effort.colony.bold, effort.habits.bold),
+      group_row("Shy", effort.colony.shy, effort.habits.shy),
+    ],
+    [:left, :right, :right, :right, :right],
+  )
+}
+
+fn group_row(kind: Str, group: Group, readiness: Readiness) -> List<Text> {
+  [kind, "{group.cats}", "{group.neutered}", "{readiness.before}", "{readiness.after}"]
+}
+
+fn aims(effort: Effort) -> Text {
+  traps = effort.resources.traps.with_noun("trap")
+  places = effort.resources.places.with_noun("veterinary place")
+  remaining = effort.colony.unneutered().with_noun("unneutered cat")
+  "Each evening: {traps} and {places}.\nGoal: catch {effort.goal} of {remaining}.\n"
+}
+
+fn evenings_table(outlooks: [Outlook]) -> Text {
+  var rows: List<List<Text>> = [
+    ["Evenings", "Odds of goal", "Cats caught", "Places booked", "Places unused"],
+  ]
+
+  for outlook in outlooks {
+    rows.push([
+      "{outlook.evenings}",
+      outlook.odds.percent_text(),
+      outlook.caught.decimal_text(),
+      outlook.booked.decimal_text(),
+      outlook.unused.decimal_text(),
+    ])
+  }
+
+  unicode.format_table(rows, [:right, :right, :right, :right, :right])
+}
+
+fn suggestion(request: Request, plan: Plan) -> Text {
+  wanted = "a chance of at least {request.chance}"
+  if plan.suggested is some(evenings) {
+    "Suggested: {evenings.with_noun("evening")}, the fewest with {wanted}.\n"
+  } else {
+    "No suggestion: no number of evenings up to {request.max_evenings} has {wanted}.\n"
+  }
+}
+
+fn expectations(outlook: Outlook) -> Text {
+  """
+    With {outlook.evenings.with_noun("evening")}:
+      Odds of reaching the goal: {outlook.odds.percent_text()}
+      Expected unused appointments: {outlook.unused.decimal_text()}
+
+    """
+}
+
+fn comparison(advice: Advice) -> Text {
+  """
+    {verdict_text(advice.verdict)}
+      Odds with one more trap: {advice.with_trap.percent_text()}
+      Odds with one more evening: {advice.with_evening.percent_text()}
+
+    """
+}
+
+table verdict_text(verdict: Verdict) -> Str {
+  :trap    => "Another trap helps more than another evening:"
+  :evening => "Another evening helps more than another trap:"
+  :equal   => "Another trap and another evening help equally:"
+  :neither => "Neither another trap nor another evening helps:"
+}
