@@ -90,6 +90,16 @@ test "a colony with no cats left to catch needs no evenings" with scenarios {
   })
 }
 
+test "the largest numbers of traps and places" with scenarios {
+  most = Int.max_value()
+  colony = "--bold 1 --bold-enters 50 --shy 0 --shy-enters 0 --evenings 2"
+  with_tool(() => {
+    output = output_of("{colony} --traps {most} --places {most}")
+    expect output.contains("Expected unused appointments: 13835058055282163709.75")
+    expect output.contains("Odds with one more trap: 75.00%")
+  })
+}
+
 test "options that make no sense are refused" with scenarios {
   (arguments, message) = each(
     ("--traps 1 --places 1 --bold-neutered 3", "--bold-neutered is more than --bold"),

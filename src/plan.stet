@@ -63,7 +63,9 @@ pub fn Plan.new(request: Request) -> Plan {
 }
 
 fn odds_with_another_trap(effort: Effort, evenings: Size) -> Fraction {
-  resources = Resources { ..effort.resources, traps: effort.resources.traps + 1 }
+  // More traps than cats change nothing, and leaving those out keeps the sum from overflowing.
+  useful_traps = min(effort.resources.traps, effort.colony.total())
+  resources = Resources { ..effort.resources, traps: useful_traps + 1 }
   var forecast = Forecast(Effort { ..effort, resources })
   for _ in 0..evenings { forecast.add_evening() }
   forecast.outlook().odds
