@@ -24,6 +24,7 @@ data Options {
   chance: Percent = Percent { hundredths: 9000 },  // wanted chance of reaching the goal
   max_evenings: Size = 30,  // most evenings to suggest
   evenings: Size?,  // evenings to give the odds for (the suggestion by default)
+  exact: Bool,  // also print the results as exact fractions
 }
   where bold_neutered <= bold, "--bold-neutered is more than --bold",
     shy_neutered <= shy, "--shy-neutered is more than --shy",
@@ -60,6 +61,6 @@ fn Options.request(self) -> Request {
 fn main() -> u8 {
   options = cli.read<Options>("lastcats") catch e { return cli.report(e) }
   request = options.request()
-  Console.print(report.text(request, Plan(request)).trim_end())
+  Console.print(report.text(request, Plan(request), options.exact).trim_end())
   0
 }

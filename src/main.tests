@@ -43,6 +43,22 @@ test "a whole report" with scenarios {
   with_tool(() => { expect output_of("{rivals} --chance 50") == expected })
 }
 
+test "--exact adds the fractions to the report" with scenarios {
+  fractions = """
+
+    As exact fractions:
+      Odds of reaching the goal: 37/64
+      Expected unused appointments: 259/64
+      Odds with one more trap: 7/8
+      Odds with one more evening: 175/256
+
+    """
+  with_tool(() => {
+    expect output_of("{rivals} --chance 50 --exact")
+      == output_of("{rivals} --chance 50") + fractions
+  })
+}
+
 test "the odds are for the evenings that were asked for, even beyond the limit" with scenarios {
   with_tool(() => {
     fewer = output_of("{rivals} --chance 50 --evenings 1")

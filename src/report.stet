@@ -6,7 +6,7 @@ import ./evening { Readiness }
 import ./forecast { Effort, Outlook }
 import ./plan { Plan, Request }
 
-pub fn text(request: Request, plan: Plan) -> Text {
+pub fn text(request: Request, plan: Plan, is_exact: Bool) -> Text {
   var sections: List<Text> = [colony_table(request.effort), aims(request.effort)]
 
   last_row = max(plan.evenings, plan.suggested else request.max_evenings)
@@ -17,6 +17,7 @@ pub fn text(request: Request, plan: Plan) -> Text {
   sections.push(suggestion(request, plan))
   sections.push(expectations(plan.outlooks[plan.evenings]))
   sections.push(comparison(plan.advice))
+  if is_exact { sections.push(exact_figures(plan)) }
   sections.join("\n")
 }
 
@@ -93,4 +94,16 @@ table verdict_text(verdict: Verdict) -> Str {
   :evening => "Another evening helps more than another trap:"
   :equal   => "Another trap and another evening help equally:"
   :neither => "Neither another trap nor another evening helps:"
+}
+
+fn exact_figures(plan: Plan) -> Text {
+  outlook = plan.outlooks[plan.evenings]
+  """
+    As exact fractions:
+      Odds of reaching the goal: {outlook.odds.exact_text()}
+      Expected unused appointments: {outlook.unused.exact_text()}
+      Odds with one more trap: {plan.advice.with_trap.exact_text()}
+      Odds with one more evening: {plan.advice.with_evening.exact_text()}
+
+    """
 }
