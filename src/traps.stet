@@ -24,7 +24,8 @@ pub fn fillings(crowd: Crowd, resources: Resources) -> List<Crowd> {
   }
 
   claim every trapped in result {
-    trapped.total() <= resources.traps and trapped.unneutered <= resources.places
+    trapped.unneutered + trapped.neutered <= resources.traps
+      and trapped.unneutered <= resources.places
   }
 
   // No cat is turned away while there's a free trap and a free place.
