@@ -19,3 +19,15 @@ The spec is a short brief, so these are decisions that the owner may want to cha
    the limit does.
 5. The odds are exact, and the printed odds never promise more than the exact ones.
 6. We're never told that a trap or an evening helps more when it doesn't.
+
+## Other rules
+- A goal or a chance of 0 is already met, so the suggestion is 0 evenings. A colony with no
+  unneutered cats has a goal of 0.
+- `--evenings` may be above `--max-evenings`, which only limits the suggestion. The extra evening in
+  the comparison may be above it too.
+- The table runs to the suggestion, or to the limit if there's none, or to `--evenings` if that's
+  later.
+- There has to be at least one trap and one place, and the goal can't be more than the unneutered
+  cats. Options that make no sense are refused with exit code 2. A chance that's out of reach isn't
+  an error.
+- A kind's `--…-enters` is needed even if there are no cats of that kind.
