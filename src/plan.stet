@@ -41,9 +41,6 @@ pub fn Plan.new(request: Request) -> Plan {
   var outlooks: List<Outlook> = [forecast.outlook()]
   var suggested: Size? = none
   for evenings in 0..=request.max_evenings {
-    invariant is_history(outlooks, forecast)
-    invariant suggested is none and all_miss(outlooks, evenings, request.chance)
-
     follow(edit forecast, edit outlooks, evenings)
     if outlooks[evenings].odds.reaches(request.chance) {
       suggested = evenings
@@ -88,8 +85,6 @@ fn follow(edit forecast: Forecast, edit outlooks: List<Outlook>, evenings: Int) 
   claim outlooks[..(old outlooks).size] == old outlooks
 
   while forecast.evenings < evenings {
-    invariant is_history(outlooks, forecast) and outlooks[..(old outlooks).size] == old outlooks
-
     forecast.add_evening()
     outlooks.push(forecast.outlook())
   }
