@@ -73,6 +73,74 @@ test "the odds are for the evenings that were asked for, even beyond the limit" 
   })
 }
 
+// Returns the first column of the table of evenings, or none if there's no table.
+fn rows_in(output: Str) -> List<Text>? {
+  table = try output.cut_text("Places unused\n").1
+  table.cut_text("\n\n").0.lines().map(line => copy line.trim().cut(' ').0)
+}
+
+test "the table runs to the suggestion or the limit, or to --evenings if later" with scenarios {
+  // It takes three evenings to reach a chance of 50%.
+  (arguments, last_row) = each(
+    ("--chance 50", 3),
+    ("--chance 50 --evenings 0", 3),
+    ("--chance 50 --evenings 2", 3),
+    ("--chance 50 --evenings 5", 5),
+    ("--chance 100 --max-evenings 4", 4),
+    ("--chance 100 --max-evenings 4 --evenings 2", 4),
+    ("--chance 100 --max-evenings 4 --evenings 6", 6),
+    ("--chance 100", 30),
+    ("--chance 25", 1),
+    ("--chance 0 --evenings 1", 1),
+    ("--max-evenings 1", 1),
+  )
+
+  with_tool(() => {
+    expect rows_in(output_of("{rivals} {arguments}")) == List.filled_by(last_row, at => "{at + 1}")
+  })
+}
+
+test "there's no table if it would have no rows" with scenarios {
+  arguments = each("--chance 0", "--goal 0", "--max-evenings 0", "--chance 0 --evenings 0")
+  with_tool(() => { expect rows_in(output_of("{rivals} {arguments}")) is none })
+}
+
+test "--exact gives the fractions for the evenings that were asked for" with scenarios {
+  fractions = """
+    As exact fractions:
+      Odds of reaching the goal: 7/16
+      Expected unused appointments: 49/16
+      Odds with one more trap: 3/4
+      Odds with one more evening: 37/64
+
+    """
+
+  // The suggestion is earlier, later and missing.
+  chance = each(25, 50, 100)
+  with_tool(() => {
+    expect output_of("{rivals} --chance {chance} --evenings 2 --exact").ends_with(fractions)
+  })
+}
+
+// Two bold cats and one shy one are unneutered. Only they come, and one is caught on each evening.
+const three_left = "--bold 3 --bold-neutered 1 --bold-enters 100 --bold-reenters 0 "
+  + "--shy 3 --shy-neutered 2 --shy-enters 100 --shy-reenters 0 --traps 1 --places 1"
+
+test "the goal is the one that was asked for, from none of the cats to all" with scenarios {
+  goal = each(0..=3)
+  with_tool(() => {
+    output = output_of("{three_left} --goal {goal}")
+    expect output.contains("\nGoal: catch {goal} of 3 unneutered cats.\n")
+    expect output.contains("\nSuggested: {goal} evening")
+  })
+}
+
+test "the goal is all the unneutered cats unless the user says so" with scenarios {
+  with_tool(() => {
+    expect output_of(three_left) == output_of("{three_left} --goal 3")
+  })
+}
+
 test "a cat that never enters a trap leaves only a smaller goal within reach" with scenarios {
   colony = "--bold 1 --bold-enters 100 --shy 1 --shy-enters 0 --traps 2 --places 1"
   with_tool(() => {
@@ -125,6 +193,12 @@ test "options that make no sense are refused" with scenarios {
       "--goal is more than the number of unneutered cats",
     ),
     (
+      "--traps 1 --places 1 --shy-neutered 1 --goal 3",
+      "--goal is more than the number of unneutered cats",
+    ),
+    ("--traps 1 --places 1 --goal 4", "--goal is more than the number of unneutered cats"),
+    ("--traps 1 --places 1 --goal -1", "--goal must be at least 0, and not too large"),
+    (
       "--traps 1 --places 1 --chance 101",
       "--chance must be a percentage from 0 to 100, with at most two decimals",
     ),
@@ -132,10 +206,22 @@ test "options that make no sense are refused" with scenarios {
     ("--traps 0 --places 1", "--traps must be at least 1"),
     ("--traps 1 --places 0", "--places must be at least 1"),
     ("--traps 1", "--places is needed"),
+    ("--places 1", "--traps is needed"),
   )
 
   with_tool(() => {
     expect run_command("--bold 2 --bold-enters 70 --shy 1 --shy-enters 20 {arguments}")
       == CommandResult { exit_code: 2, stderr: "lastcats: {message} (see --help)\n" }
+  })
+}
+
+test "a kind's chance is needed even if it has no cats" with scenarios {
+  (given, missing) = each(("bold", "shy"), ("shy", "bold"))
+  with_tool(() => {
+    expect run_command("--{given} 1 --{given}-enters 50 --{missing} 0 --traps 1 --places 1")
+      == CommandResult {
+        exit_code: 2,
+        stderr: "lastcats: --{missing}-enters is needed (see --help)\n",
+      }
   })
 }
