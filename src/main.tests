@@ -1,5 +1,6 @@
 // These tests run the real main on a simulated machine.
 import server/scenarios { CommandResult, run_command }
+import ./model_report { Question }
 
 fn with_tool(scene: fn()) { scenarios.run(main, autostart: false, scene) }
 
@@ -41,6 +42,13 @@ test "a whole report" with scenarios {
 
     """
   with_tool(() => { expect output_of("{rivals} --chance 50") == expected })
+}
+
+test "every line of the report is the model's" (question: Question) with scenarios {
+  with_tool(() => {
+    lines = output_of(question.arguments()).lines().map(line => line.words().list().join(" "))
+    expect lines == question.report()
+  })
 }
 
 test "--exact adds the fractions to the report" with scenarios {

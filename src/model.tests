@@ -58,7 +58,13 @@ pub data Totals { denominator: Nat, done: Nat, caught: Nat, booked: Nat, unused:
 data Story { cats: List<Cat>, caught: Int = 0, booked: Int = 0, unused: Int = 0 }
 
 pub fn follow(cats: [Cat], traps: Int, places: Int, goal: Int, evenings: Int) -> Totals {
+  history(cats, traps, places, goal, evenings)[evenings]
+}
+
+// Returns the totals after no evenings, one evening and so on.
+pub fn history(cats: [Cat], traps: Int, places: Int, goal: Int, evenings: Int) -> List<Totals> {
   var stories = Map.of_pairs([(Story { cats }, Nat.from_u64(1))])
+  var found: List<Totals> = [totals_of(stories, goal)]
   var seen = Map<List<Cat>, Map<List<Cat>, Nat>>()
   for _ in 0..evenings {
     var next = Map<Story, Nat>()
@@ -85,8 +91,13 @@ pub fn follow(cats: [Cat], traps: Int, places: Int, goal: Int, evenings: Int) ->
     }
 
     stories = next
+    found.push(totals_of(stories, goal))
   }
 
+  found
+}
+
+fn totals_of(stories: Map<Story, Nat>, goal: Int) -> Totals {
   Totals {
     denominator: add_up(stories, _ => 1),
     done: add_up(stories, story => if story.caught >= goal { 1 } else { 0 }),
