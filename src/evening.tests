@@ -1,6 +1,7 @@
 import ./fraction { Fraction }
 import ./model
 import ./samples { Sample, colony_of, habits }
+import ./tally_model
 
 // Lists each catch as its bold cats, its shy cats and its odds.
 fn catches(colony: Colony, chances: Habits, resources: Resources) -> Text {
@@ -45,4 +46,51 @@ test "an evening's odds are those of following each cat" (sample: Sample) {
     expect expected.get(outcome.caught)?.mul(evening.denominator)
       == outcome.weight.mul(model.all_ways(sample.members.size))
   }
+}
+
+// Compares the odds for `colony` with the model's, when the effort began with `start`.
+fn expect_tallied_odds(start: Colony, colony: Colony, chances: Habits, resources: Resources) {
+  expected = tally_model.one_evening(colony, chances, resources.traps, resources.places)
+  evening = Evening(start, chances, resources)
+  outcomes = evening.outcomes(colony)
+  expect outcomes.size == expected.size
+  for outcome in outcomes {
+    expect expected.get(outcome.caught)?.mul(evening.denominator)
+      == outcome.weight.mul(model.all_ways(colony.total()))
+  }
+}
+
+type Several = Int where 0 <= it <= 3
+type Many = Int where 1 <= it <= 12
+data Kind { unneutered: Several, newly_neutered: Bool, neutered: Several }
+
+fn Kind.at_start(self) -> (Size, Size) {
+  (@unneutered + @neutered + if @newly_neutered { 1 } else { 0 }, @neutered)
+}
+
+fn Kind.now(self) -> (Size, Size) { (@at_start().0, @at_start().0 - @unneutered) }
+
+test "the odds for up to 14 cats are those of keeping a tally" (
+  bold: Kind,
+  shy: Kind,
+  chances: Habits,
+  traps: Many,
+  places: Many,
+) {
+  expect_tallied_odds(
+    colony_of(bold.at_start(), shy.at_start()),
+    colony_of(bold.now(), shy.now()),
+    chances,
+    Resources { traps, places },
+  )
+}
+
+test "the odds for 20 cats are those of keeping a tally" {
+  (traps, places) = each((6, 4), (8, 8), (7, 9), (15, 6), (19, 10))
+  expect_tallied_odds(
+    colony_of((12, 5), (8, 1)),
+    colony_of((12, 7), (8, 2)),
+    habits((6001, 8500), (2500, 333)),
+    Resources { traps, places },
+  )
 }
