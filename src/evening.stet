@@ -44,6 +44,9 @@ pub fn Evening.new(colony: Colony, habits: Habits, resources: Resources) -> Even
 pub fn Evening.outcomes(self, colony: Colony) -> List<Outcome> {
   claim every outcome in result { is_possible(outcome.caught, colony, @resources) }
 
+  // This holds only because it's checked below, on every call.
+  claim result.sum(outcome => outcome.weight.value()) == @denominator.value()
+
   neutered_turnout = convolve(
     @turnout(colony.bold.neutered, @habits.bold.after),
     @turnout(colony.shy.neutered, @habits.shy.after),
@@ -127,6 +130,8 @@ fn Evening.choosing(self, caught: Int, turnout: [Nat]) -> List<Nat> {
 }
 
 fn total_weight(outcomes: [Outcome]) -> Nat {
+  claim result.value() == outcomes.sum(outcome => outcome.weight.value())
+
   var total = Nat.zero()
   for outcome in outcomes { total = total.add(outcome.weight) }
   total

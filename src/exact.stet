@@ -1,0 +1,88 @@
+// Defines an effort's odds and averages for the claims, given the odds of one evening's catches.
+//
+// A forecast works forward, and merges the ways of reaching each state. These definitions go down
+// every branch instead, which would be far too slow to run.
+part proofs/exact
+
+import ./colony { Colony }
+import ./evening { Evening, Outcome }
+import ./forecast { Effort }
+
+pub type Figure = odds | caught | booked
+
+// The numerator of a figure, over `ways(effort).power(evenings)`, when the colony is in this state
+// and that many evenings are left. It leaves out the places that were booked before.
+pub spec fn expected(figure: Figure, effort: Effort, colony: Colony, evenings: Int) -> Int {
+  decreases evenings
+  claim if figure is :odds { result >= 0 }
+
+  if evenings <= 0 { return at_end(figure, effort, colony) }
+  if has_reached_goal(effort, colony) {
+    return ways(effort) * expected(figure, effort, colony, evenings - 1)
+  }
+
+  added_each_evening(figure, effort) * ways(effort).power(evenings)
+    + branches(effort, colony).sum(branch => {
+      branch.weight * expected(figure, effort, branch.later, evenings - 1)
+    })
+}
+
+pub spec fn at_end(figure: Figure, effort: Effort, colony: Colony) -> Int {
+  match figure {
+    :odds => if has_reached_goal(effort, colony) { 1 } else { 0 }
+    :caught => newly_neutered(effort, colony)
+    :booked => 0
+  }
+}
+
+pub spec fn added_each_evening(figure: Figure, effort: Effort) -> Int {
+  if figure is :booked { effort.resources.places } else { 0 }
+}
+
+pub spec fn newly_neutered(effort: Effort, colony: Colony) -> Int {
+  start = effort.colony
+  (colony.bold.neutered - start.bold.neutered) + (colony.shy.neutered - start.shy.neutered)
+}
+
+pub spec fn has_reached_goal(effort: Effort, colony: Colony) -> Bool {
+  newly_neutered(effort, colony) >= effort.goal
+}
+
+// One way that an evening can go. Its odds are `weight` over `ways(effort)`.
+pub spec data Branch { weight: Int, later: Colony }
+
+pub spec fn ways(effort: Effort) -> Int {
+  opaque
+
+  claim result >= 0
+
+  if evening_of(effort) is some(evening) { evening.denominator.value() } else { 0 }
+}
+
+pub spec fn branches(effort: Effort, colony: Colony) -> [Branch] {
+  opaque
+
+  claim every branch in result { branch.weight >= 0 }
+  claim result.sum(branch => branch.weight) <= ways(effort)
+  claim every branch in result {
+    0
+      <= newly_neutered(effort, branch.later) - newly_neutered(effort, colony)
+      <= effort.resources.places
+  }
+
+  evening = evening_of(effort) else return []
+  outcomes = outcomes_of(evening, colony) else return []
+  outcomes.map(outcome => branch_of(colony, outcome))
+}
+
+pub spec fn branch_of(colony: Colony, outcome: Outcome) -> Branch {
+  later = if colony.can_give(outcome.caught) { colony.after(outcome.caught) } else { colony }
+  Branch { weight: outcome.weight.value(), later }
+}
+
+// A definition can only call code that may panic through an optional, which is none if it does.
+pub fn evening_of(effort: Effort) -> Evening? {
+  Evening(effort.colony, effort.habits, effort.resources)
+}
+
+pub fn outcomes_of(evening: Evening, colony: Colony) -> List<Outcome>? { evening.outcomes(colony) }
