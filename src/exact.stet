@@ -7,8 +7,15 @@ part proofs/exact
 import ./colony { Colony }
 import ./evening { Evening, Outcome }
 import ./forecast { Effort }
+import ./fraction { Fraction }
 
 pub type Figure = odds | caught | booked
+
+// True if `value` is that figure, for an effort that's allowed this many evenings.
+pub spec fn is_figure(value: Fraction, figure: Figure, effort: Effort, evenings: Int) -> Bool {
+  value.numerator.value() == expected(figure, effort, effort.colony, evenings)
+    and value.denominator.value() == ways(effort).power(evenings)
+}
 
 // The numerator of a figure, over `ways(effort).power(evenings)`, when the colony is in this state
 // and that many evenings are left. It leaves out the places that were booked before.

@@ -1,7 +1,10 @@
 // Follows a colony through successive evenings, keeping the odds of each state that it can be in.
+part proofs/forecast
+
 import big { Nat }
 import ./colony { Colony }
 import ./evening { Evening, Habits, Outcome, is_possible }
+import ./exact { Branch, Figure, expected, ways }
 import ./fraction { Fraction, nat }
 import ./traps { Resources }
 
@@ -17,6 +20,15 @@ pub data Outlook {
   unused: Fraction,
 }
 
+// True if all of the outlook's figures are those that exact.stet defines for this effort.
+pub spec fn Outlook.is_exact(self, effort: Effort) -> Bool {
+  exact.is_figure(@odds, :odds, effort, @evenings)
+    and exact.is_figure(@caught, :caught, effort, @evenings)
+    and exact.is_figure(@booked, :booked, effort, @evenings)
+    and @unused.denominator == @booked.denominator
+    and @unused.numerator.value() == @booked.numerator.value() - @caught.numerator.value()
+}
+
 pub type Forecast {
   pub readonly effort: Effort,
   pub readonly evenings: Int = 0,
@@ -27,6 +39,14 @@ pub type Forecast {
   known_outcomes: Map<Colony, List<Outcome>> = Map(),
 }
   claim @evening.resources == @effort.resources
+  claim exact.evening_of(@effort) == some(@evening)
+  claim @evenings >= 0 and @denominator.value() == ways(@effort).power(@evenings)
+  claim every colony, outcomes in @known_outcomes {
+    exact.outcomes_of(@evening, colony) == some(outcomes)
+  }
+
+  // Carrying on from these states, to any last evening, gives the figures of the whole effort.
+  claim leads_to_figures(@effort, @evenings, @weights.entry_list(), @booked.value())
   claim every colony, _ in @weights { can_follow(colony, @effort, @evenings) }
   claim every colony, outcomes in @known_outcomes {
     every outcome in outcomes { is_possible(outcome.caught, colony, @effort.resources) }
@@ -66,19 +86,58 @@ pub fn Forecast.add_evening(edit self) {
   claim @effort == old @effort and @evenings == old @evenings + 1
 
   var next = Map<Colony, Nat>()
+  spec var seen = List<State>()
   for colony, weight in @weights {
+    invariant seen + _rest.entry_list() == @weights.entry_list()
+    invariant has_advanced(
+      @effort,
+      seen,
+      next.entry_list(),
+      @booked.value() - (old @booked).value(),
+    )
+
+    spec before = next.entry_list()
+    spec added = @booked.value() - (old @booked).value()
+    spec state = MapEntry { key: colony, value: weight }
+    spec earlier = seen
+    spec seen = seen + [state]
     if @effort.is_done(colony) {
       add_weight(edit next, colony, weight.mul(@evening.denominator))
+      proof stays(@effort, earlier, before, added, state, next.entry_list())
       continue
     }
 
     @booked = @booked.add(weight.mul(nat(@effort.resources.places)))
     if not @known_outcomes.has(colony) { @known_outcomes[colony] = @evening.outcomes(colony) }
-    for outcome in @known_outcomes[colony] {
+    spec branches = exact.branches(@effort, colony)
+    prove branches == @known_outcomes[colony].map(outcome => exact.branch_of(colony, outcome))
+    for at, outcome in @known_outcomes[colony] {
+      invariant has_spread(@effort, before, next.entry_list(), weight.value(), branches[..at])
+
+      spec partway = next.entry_list()
       add_weight(edit next, colony.after(outcome.caught), weight.mul(outcome.weight))
+      proof spreads_further(
+        @effort,
+        before,
+        partway,
+        next.entry_list(),
+        weight.value(),
+        branches,
+        at,
+      )
     }
+
+    proof moves_on(@effort, earlier, before, added, state, next.entry_list())
   }
 
+  proof evening_is_over(
+    @effort,
+    @evenings,
+    seen,
+    (old @booked).value(),
+    next.entry_list(),
+    @booked.value(),
+  )
   @weights = next
   @booked = @booked.mul(@evening.denominator)
   @denominator = @denominator.mul(@evening.denominator)
@@ -86,17 +145,42 @@ pub fn Forecast.add_evening(edit self) {
 }
 
 fn add_weight(edit weights: Map<Colony, Nat>, colony: Colony, weight: Nat) {
+  claim has_gained((old weights).entry_list(), weights.entry_list(), colony, weight.value())
+
   edit total = weights.get_or_insert(colony, Nat.zero())
   total = total.add(weight)
 }
 
 pub fn Forecast.outlook(self) -> Outlook {
-  claim result.evenings == @evenings
+  claim result.evenings == @evenings and result.is_exact(@effort)
+
+  // The odds are at most one, and no more cats are expected than places.
+  claim result.odds.numerator.value() <= result.odds.denominator.value() by {
+    exact.odds_are_at_most_one(@effort, @effort.colony, @evenings)
+  }
+
+  claim not result.caught.is_above(result.booked)
 
   var done = Nat.zero(), caught = Nat.zero()
+  prove carried_on(:odds, @effort, @weights.entry_list(), 0)
+    == expected(:odds, @effort, @effort.colony, @evenings)
+  prove carried_on(:caught, @effort, @weights.entry_list(), 0)
+    == expected(:caught, @effort, @effort.colony, @evenings)
+  prove carried_on(:booked, @effort, @weights.entry_list(), 0) == 0
+  prove @booked.value() == expected(:booked, @effort, @effort.colony, @evenings)
   for colony, weight in @weights {
+    invariant done.value() + carried_on(:odds, @effort, _rest.entry_list(), 0)
+      == expected(:odds, @effort, @effort.colony, @evenings)
+    invariant caught.value() + carried_on(:caught, @effort, _rest.entry_list(), 0)
+      == expected(:caught, @effort, @effort.colony, @evenings)
+
     if @effort.is_done(colony) { done = done.add(weight) }
     caught = caught.add(weight.mul(nat(@effort.caught(colony))))
+  }
+
+  // So the panic below can't happen.
+  prove caught.value() <= @booked.value() by {
+    exact.catch_has_places(@effort, @effort.colony, @evenings)
   }
 
   unused = @booked.checked_sub(caught) else panic("more cats were caught than had places")
