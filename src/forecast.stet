@@ -39,18 +39,19 @@ pub type Forecast {
   known_outcomes: Map<Colony, List<Outcome>> = Map(),
 }
   claim @evening.resources == @effort.resources
-  claim exact.evening_of(@effort) == some(@evening)
-  claim @evenings >= 0 and @denominator.value() == ways(@effort).power(@evenings)
-  claim every colony, outcomes in @known_outcomes {
-    exact.outcomes_of(@evening, colony) == some(outcomes)
-  }
-
-  // Carrying on from these states, to any last evening, gives the figures of the whole effort.
-  claim leads_to_figures(@effort, @evenings, @weights.entry_list(), @booked.value())
   claim every colony, _ in @weights { can_follow(colony, @effort, @evenings) }
   claim every colony, outcomes in @known_outcomes {
     every outcome in outcomes { is_possible(outcome.caught, colony, @effort.resources) }
   }
+
+  // What's kept from one evening to the next belongs to this effort, and is never stale.
+  claim exact.evening_of(@effort) == some(@evening)
+  claim every colony, outcomes in @known_outcomes {
+    exact.outcomes_of(@evening, colony) == some(outcomes)
+  }
+
+  claim @evenings >= 0 and @denominator.value() == ways(@effort).power(@evenings)
+  claim leads_to_figures(@effort, @evenings, @weights, @booked.value())
 
 // No cat has appeared, vanished or changed its kind, and no more are newly neutered than had
 // places.
@@ -87,57 +88,38 @@ pub fn Forecast.add_evening(edit self) {
 
   var next = Map<Colony, Nat>()
   spec var seen = List<State>()
+  spec var places = 0
   for colony, weight in @weights {
     invariant seen + _rest.entry_list() == @weights.entry_list()
-    invariant has_advanced(
-      @effort,
-      seen,
-      next.entry_list(),
-      @booked.value() - (old @booked).value(),
-    )
+    invariant @booked.value() == (old @booked).value() + places
+    invariant has_advanced(@effort, seen, next, places)
 
-    spec before = next.entry_list()
-    spec added = @booked.value() - (old @booked).value()
+    spec before = next
     spec state = MapEntry { key: colony, value: weight }
-    spec earlier = seen
-    spec seen = seen + [state]
     if @effort.is_done(colony) {
       add_weight(edit next, colony, weight.mul(@evening.denominator))
-      proof stays(@effort, earlier, before, added, state, next.entry_list())
-      continue
+      proof stays(@effort, seen, places, state, before, next)
+    } else {
+      @booked = @booked.add(weight.mul(nat(@effort.resources.places)))
+      if not @known_outcomes.has(colony) { @known_outcomes[colony] = @evening.outcomes(colony) }
+      spec branches = exact.branches(@effort, colony)
+      prove branches == @known_outcomes[colony].map(outcome => exact.branch_of(colony, outcome))
+      for at, outcome in @known_outcomes[colony] {
+        invariant has_spread(@effort, weight, branches[..at], before, next)
+
+        spec partway = next
+        add_weight(edit next, colony.after(outcome.caught), weight.mul(outcome.weight))
+        proof spreads_further(@effort, weight, branches, at, before, partway, next)
+      }
+
+      proof moves_on(@effort, seen, places, state, before, next)
+      spec places += weight.value() * @effort.resources.places
     }
 
-    @booked = @booked.add(weight.mul(nat(@effort.resources.places)))
-    if not @known_outcomes.has(colony) { @known_outcomes[colony] = @evening.outcomes(colony) }
-    spec branches = exact.branches(@effort, colony)
-    prove branches == @known_outcomes[colony].map(outcome => exact.branch_of(colony, outcome))
-    for at, outcome in @known_outcomes[colony] {
-      invariant has_spread(@effort, before, next.entry_list(), weight.value(), branches[..at])
-
-      spec partway = next.entry_list()
-      add_weight(edit next, colony.after(outcome.caught), weight.mul(outcome.weight))
-      proof spreads_further(
-        @effort,
-        before,
-        partway,
-        next.entry_list(),
-        weight.value(),
-        branches,
-        at,
-      )
-    }
-
-    proof moves_on(@effort, earlier, before, added, state, next.entry_list())
+    spec seen += [state]
   }
 
-  proof evening_is_over(
-    @effort,
-    @evenings,
-    seen,
-    (old @booked).value(),
-    next.entry_list(),
-    @booked.value(),
-  )
+  proof evening_is_over(@effort, @evenings, @weights, (old @booked).value(), next, places)
   @weights = next
   @booked = @booked.mul(@evening.denominator)
   @denominator = @denominator.mul(@evening.denominator)
@@ -145,7 +127,7 @@ pub fn Forecast.add_evening(edit self) {
 }
 
 fn add_weight(edit weights: Map<Colony, Nat>, colony: Colony, weight: Nat) {
-  claim has_gained((old weights).entry_list(), weights.entry_list(), colony, weight.value())
+  claim has_gained(colony, weight.value(), old weights, weights)
 
   edit total = weights.get_or_insert(colony, Nat.zero())
   total = total.add(weight)
@@ -162,12 +144,7 @@ pub fn Forecast.outlook(self) -> Outlook {
   claim not result.caught.is_above(result.booked)
 
   var done = Nat.zero(), caught = Nat.zero()
-  prove carried_on(:odds, @effort, @weights.entry_list(), 0)
-    == expected(:odds, @effort, @effort.colony, @evenings)
-  prove carried_on(:caught, @effort, @weights.entry_list(), 0)
-    == expected(:caught, @effort, @effort.colony, @evenings)
-  prove carried_on(:booked, @effort, @weights.entry_list(), 0) == 0
-  prove @booked.value() == expected(:booked, @effort, @effort.colony, @evenings)
+  proof ends_here(@effort, @evenings, @weights, @booked.value())
   for colony, weight in @weights {
     invariant done.value() + carried_on(:odds, @effort, _rest.entry_list(), 0)
       == expected(:odds, @effort, @effort.colony, @evenings)

@@ -1,6 +1,7 @@
 // Why working forward, an evening at a time, gives the figures that exact.stet defines.
 part of forecast
 
+type Weights = Map<Colony, Nat>
 type State = MapEntry<Colony, Nat>
 
 // What these states add to a figure, if the effort goes on for `left` more evenings.
@@ -13,39 +14,42 @@ spec fn so_far(figure: Figure, effort: Effort, booked: Int, left: Int) -> Int {
   if figure is :booked { booked * ways(effort).power(left) } else { 0 }
 }
 
-// Going on from these states, for any number of evenings, gives the figures of the whole effort.
-spec fn leads_to_figures(effort: Effort, evenings: Int, states: [State], booked: Int) -> Bool {
+// Going on from these weights, for any number of evenings, gives the figures of the whole effort.
+spec fn leads_to_figures(effort: Effort, evenings: Int, weights: Weights, booked: Int) -> Bool {
+  opaque
   every figure: Figure {
     every left in 0..=Int.max_value() - evenings {
-      carried_on(figure, effort, states, left) + so_far(figure, effort, booked, left)
+      carried_on(figure, effort, weights.entry_list(), left) + so_far(figure, effort, booked, left)
         == expected(figure, effort, effort.colony, evenings + left)
     }
   }
 }
 
-// `next` is what an evening makes of `states`, and `booked` is the places that it books for them.
-spec fn has_advanced(effort: Effort, states: [State], next: [State], booked: Int) -> Bool {
+// `next` is what an evening makes of the `seen` states, for which it books `places`.
+spec fn has_advanced(effort: Effort, seen: [State], next: Weights, places: Int) -> Bool {
+  opaque
   every figure: Figure {
     every left in 0..Int.max_value() {
-      carried_on(figure, effort, next, left) + so_far(figure, effort, booked, left + 1)
-        == carried_on(figure, effort, states, left + 1)
+      carried_on(figure, effort, next.entry_list(), left) + so_far(figure, effort, places, left + 1)
+        == carried_on(figure, effort, seen, left + 1)
     }
   }
 }
 
-// A state of this weight has been shared out among these branches.
+// One state's weight has been shared out among these branches.
 spec fn has_spread(
   effort: Effort,
-  before: [State],
-  now: [State],
-  weight: Int,
-  added: [Branch],
+  weight: Nat,
+  branches: [Branch],
+  before: Weights,
+  now: Weights,
 ) -> Bool {
+  opaque
   every figure: Figure {
     every left in 0..Int.max_value() {
-      carried_on(figure, effort, now, left)
-        == carried_on(figure, effort, before, left)
-          + weight * added.sum(
+      carried_on(figure, effort, now.entry_list(), left)
+        == carried_on(figure, effort, before.entry_list(), left)
+          + weight.value() * branches.sum(
             branch => branch.weight * expected(figure, effort, branch.later, left)
           )
     }
@@ -53,12 +57,13 @@ spec fn has_spread(
 }
 
 // One state has gained this much weight.
-spec fn has_gained(before: [State], now: [State], colony: Colony, weight: Int) -> Bool {
+spec fn has_gained(colony: Colony, weight: Int, before: Weights, now: Weights) -> Bool {
+  opaque
   every effort: Effort {
     every figure: Figure {
       every left in 0..Int.max_value() {
-        carried_on(figure, effort, now, left)
-          == carried_on(figure, effort, before, left)
+        carried_on(figure, effort, now.entry_list(), left)
+          == carried_on(figure, effort, before.entry_list(), left)
             + weight * expected(figure, effort, colony, left)
       }
     }
@@ -68,60 +73,71 @@ spec fn has_gained(before: [State], now: [State], colony: Colony, weight: Int) -
 // A state that has reached the goal stays as it is.
 proof fn stays(
   effort: Effort,
-  states: [State],
-  before: [State],
-  booked: Int,
+  seen: [State],
+  places: Int,
   state: State,
-  now: [State],
+  before: Weights,
+  now: Weights,
 ) {
-  require has_advanced(effort, states, before, booked), exact.has_reached_goal(effort, state.key)
-  require has_gained(before, now, state.key, state.value.value() * ways(effort))
-  claim has_advanced(effort, states + [state], now, booked)
-}
-
-proof fn spreads_further(
-  effort: Effort,
-  before: [State],
-  partway: [State],
-  now: [State],
-  weight: Int,
-  branches: [Branch],
-  at: Int,
-) {
-  require 0 <= at < branches.size, has_spread(effort, before, partway, weight, branches[..at])
-  require has_gained(partway, now, branches[at].later, weight * branches[at].weight)
-  claim has_spread(effort, before, now, weight, branches[..at + 1])
+  require has_advanced(effort, seen, before, places), exact.has_reached_goal(effort, state.key)
+  require has_gained(state.key, state.value.value() * ways(effort), before, now)
+  claim has_advanced(effort, seen + [state], now, places)
 }
 
 // Any other state books its places, and goes down each of its branches.
 proof fn moves_on(
   effort: Effort,
-  states: [State],
-  before: [State],
-  booked: Int,
+  seen: [State],
+  places: Int,
   state: State,
-  now: [State],
+  before: Weights,
+  now: Weights,
 ) {
-  require has_advanced(effort, states, before, booked),
-    not exact.has_reached_goal(effort, state.key)
-  require has_spread(effort, before, now, state.value.value(), exact.branches(effort, state.key))
+  require has_advanced(effort, seen, before, places), not exact.has_reached_goal(effort, state.key)
+  require has_spread(effort, state.value, exact.branches(effort, state.key), before, now)
   claim has_advanced(
     effort,
-    states + [state],
+    seen + [state],
     now,
-    booked + state.value.value() * effort.resources.places,
+    places + state.value.value() * effort.resources.places,
   )
+}
+
+proof fn spreads_further(
+  effort: Effort,
+  weight: Nat,
+  branches: [Branch],
+  at: Int,
+  before: Weights,
+  partway: Weights,
+  now: Weights,
+) {
+  require 0 <= at < branches.size, has_spread(effort, weight, branches[..at], before, partway)
+  require has_gained(branches[at].later, weight.value() * branches[at].weight, partway, now)
+  claim has_spread(effort, weight, branches[..at + 1], before, now)
 }
 
 proof fn evening_is_over(
   effort: Effort,
   evenings: Int,
-  states: [State],
-  booked_before: Int,
-  next: [State],
+  weights: Weights,
   booked: Int,
+  next: Weights,
+  places: Int,
 ) {
-  require evenings >= 0, leads_to_figures(effort, evenings, states, booked_before)
-  require has_advanced(effort, states, next, booked - booked_before)
-  claim leads_to_figures(effort, evenings + 1, next, booked * ways(effort))
+  require evenings >= 0, leads_to_figures(effort, evenings, weights, booked)
+  require has_advanced(effort, weights.entry_list(), next, places)
+  claim leads_to_figures(effort, evenings + 1, next, (booked + places) * ways(effort))
+}
+
+// With no evenings left, the figures can be read off the weights.
+proof fn ends_here(effort: Effort, evenings: Int, weights: Weights, booked: Int) {
+  require 0 <= evenings <= Int.max_value(), leads_to_figures(effort, evenings, weights, booked)
+  claim carried_on(:odds, effort, weights.entry_list(), 0)
+    == expected(:odds, effort, effort.colony, evenings)
+  claim carried_on(:caught, effort, weights.entry_list(), 0)
+    == expected(:caught, effort, effort.colony, evenings)
+  claim booked == expected(:booked, effort, effort.colony, evenings) by {
+    prove carried_on(:booked, effort, weights.entry_list(), 0) == 0
+  }
 }
