@@ -7,17 +7,21 @@ pub type Verdict = trap | evening | equal | neither
 pub data Advice { with_trap: Fraction, with_evening: Fraction, verdict: Verdict }
 
 // An addition helps only if it raises the odds above those of the plan as it is.
+pub spec fn Advice.is_fair(self, planned: Fraction) -> Bool {
+  match @verdict {
+    :trap => @with_trap.is_above(planned) and @with_trap.is_above(@with_evening)
+    :evening => @with_evening.is_above(planned) and @with_evening.is_above(@with_trap)
+    :equal => @with_trap.is_above(planned)
+      and @with_evening.is_above(planned)
+      and not @with_trap.is_above(@with_evening)
+      and not @with_evening.is_above(@with_trap)
+    :neither => not @with_trap.is_above(planned) and not @with_evening.is_above(planned)
+  }
+}
+
 pub fn Advice.new(planned: Fraction, with_trap: Fraction, with_evening: Fraction) -> Advice {
   claim result.with_trap == with_trap and result.with_evening == with_evening
-  claim match result.verdict {
-    :trap => with_trap.is_above(planned) and with_trap.is_above(with_evening)
-    :evening => with_evening.is_above(planned) and with_evening.is_above(with_trap)
-    :equal => with_trap.is_above(planned)
-      and with_evening.is_above(planned)
-      and not with_trap.is_above(with_evening)
-      and not with_evening.is_above(with_trap)
-    :neither => not with_trap.is_above(planned) and not with_evening.is_above(planned)
-  }
+  claim result.is_fair(planned)
 
   trap_lead = with_trap.compare(with_evening)
   verdict: Verdict = if with_trap.compare(planned) <= 0 and with_evening.compare(planned) <= 0 {

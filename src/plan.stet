@@ -1,5 +1,6 @@
 // Chooses how many evenings to plan for, and tries the plan with another trap or evening.
 import ./advice { Advice }
+import ./exact { is_figure }
 import ./forecast { Effort, Forecast, Outlook }
 import ./fraction { Fraction }
 import ./percent { Percent }
@@ -21,6 +22,7 @@ pub data Plan {
 
 pub fn Plan.new(request: Request) -> Plan {
   claim every evenings, outlook in result.outlooks { outlook.evenings == evenings }
+  claim every outlook in result.outlooks { outlook.is_exact(request.effort) }
   claim result.evenings == (request.evenings else result.suggested else request.max_evenings)
   claim result.evenings < result.outlooks.size
 
@@ -36,6 +38,11 @@ pub fn Plan.new(request: Request) -> Plan {
   claim if result.suggested is none {
     all_miss(result.outlooks, request.max_evenings + 1, request.chance)
   }
+
+  // The verdict compares the plan with itself plus one trap, and with itself plus one evening.
+  claim result.advice.is_fair(result.outlooks[result.evenings].odds)
+  claim is_figure(result.advice.with_trap, :odds, one_more_trap(request.effort), result.evenings)
+  claim is_figure(result.advice.with_evening, :odds, request.effort, result.evenings + 1)
 
   var forecast = Forecast(request.effort)
   var outlooks: List<Outlook> = [forecast.outlook()]
@@ -60,12 +67,19 @@ pub fn Plan.new(request: Request) -> Plan {
 }
 
 fn odds_with_another_trap(effort: Effort, evenings: Size) -> Fraction {
-  // More traps than cats change nothing, and leaving those out keeps the sum from overflowing.
-  useful_traps = min(effort.resources.traps, effort.colony.total())
-  resources = Resources { ..effort.resources, traps: useful_traps + 1 }
+  claim is_figure(result, :odds, one_more_trap(effort), evenings)
+
+  // The largest Int is more traps than there can be cats, so another would change nothing.
+  resources = Resources { ..effort.resources, traps: effort.resources.traps.saturating_add(1) }
   var forecast = Forecast(Effort { ..effort, resources })
   for _ in 0..evenings { forecast.add_evening() }
   forecast.outlook().odds
+}
+
+spec fn one_more_trap(effort: Effort) -> Effort {
+  traps = effort.resources.traps
+  if traps == Int.max_value() { return effort }
+  Effort { ..effort, resources: Resources { traps: traps + 1, places: effort.resources.places } }
 }
 
 spec fn all_miss(outlooks: [Outlook], count: Int, chance: Percent) -> Bool {
@@ -75,6 +89,7 @@ spec fn all_miss(outlooks: [Outlook], count: Int, chance: Percent) -> Bool {
 spec fn is_history(outlooks: [Outlook], forecast: Forecast) -> Bool {
   outlooks.size == forecast.evenings + 1
     and every evenings, outlook in outlooks { outlook.evenings == evenings }
+    and every outlook in outlooks { outlook.is_exact(forecast.effort) }
 }
 
 // Adds evenings to the forecast, and their outlooks to the list, until there are at least this
@@ -82,6 +97,7 @@ spec fn is_history(outlooks: [Outlook], forecast: Forecast) -> Bool {
 fn follow(edit forecast: Forecast, edit outlooks: List<Outlook>, evenings: Int) {
   proved require is_history(outlooks, forecast)
   claim is_history(outlooks, forecast) and evenings < outlooks.size
+  claim forecast.effort == old forecast.effort
   claim outlooks[..(old outlooks).size] == old outlooks
 
   while forecast.evenings < evenings {
