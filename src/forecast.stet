@@ -137,7 +137,7 @@ pub fn Forecast.outlook(self) -> Outlook {
   claim result.evenings == @evenings and result.is_exact(@effort)
 
   // The odds are at most one, and no more cats are expected than places.
-  claim result.odds.numerator.value() <= result.odds.denominator.value() by {
+  claim result.odds.is_at_most_one() by {
     exact.odds_are_at_most_one(@effort, @effort.colony, @evenings)
   }
 

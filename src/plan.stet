@@ -44,6 +44,15 @@ pub fn Plan.new(request: Request) -> Plan {
   claim is_figure(result.advice.with_trap, :odds, one_more_trap(request.effort), result.evenings)
   claim is_figure(result.advice.with_evening, :odds, request.effort, result.evenings + 1)
 
+  // No odds are above one, and allowing more evenings never makes them worse.
+  claim every outlook in result.outlooks { outlook.odds.is_at_most_one() }
+  claim result.advice.with_trap.is_at_most_one() and result.advice.with_evening.is_at_most_one()
+  claim every later, outlook in result.outlooks {
+    every earlier in 0..later { not result.outlooks[earlier].odds.is_above(outlook.odds) }
+  }
+
+  claim not result.outlooks[result.evenings].odds.is_above(result.advice.with_evening)
+
   var forecast = Forecast(request.effort)
   var outlooks: List<Outlook> = [forecast.outlook()]
   var suggested: Size? = none
@@ -63,11 +72,23 @@ pub fn Plan.new(request: Request) -> Plan {
     with_evening: outlooks[planned + 1].odds,
   )
 
+  prove every later, outlook in outlooks {
+    every earlier in 0..later { not outlooks[earlier].odds.is_above(outlook.odds) }
+  } by {
+    exact.later_odds_are_no_lower(
+      request.effort,
+      earlier,
+      outlooks[earlier].odds,
+      later,
+      outlook.odds,
+    )
+  }
+
   Plan { outlooks, suggested, evenings: planned, advice }
 }
 
 fn odds_with_another_trap(effort: Effort, evenings: Size) -> Fraction {
-  claim is_figure(result, :odds, one_more_trap(effort), evenings)
+  claim is_figure(result, :odds, one_more_trap(effort), evenings) and result.is_at_most_one()
 
   // The largest Int is more traps than there can be cats, so another would change nothing.
   resources = Resources { ..effort.resources, traps: effort.resources.traps.saturating_add(1) }
@@ -89,7 +110,9 @@ spec fn all_miss(outlooks: [Outlook], count: Int, chance: Percent) -> Bool {
 spec fn is_history(outlooks: [Outlook], forecast: Forecast) -> Bool {
   outlooks.size == forecast.evenings + 1
     and every evenings, outlook in outlooks { outlook.evenings == evenings }
-    and every outlook in outlooks { outlook.is_exact(forecast.effort) }
+    and every outlook in outlooks {
+      outlook.is_exact(forecast.effort) and outlook.odds.is_at_most_one()
+    }
 }
 
 // Adds evenings to the forecast, and their outlooks to the list, until there are at least this

@@ -49,6 +49,34 @@ pub proof fn odds_never_fall(effort: Effort, colony: Colony, evenings: Int) {
   }
 }
 
+pub proof fn later_odds_are_no_lower(
+  effort: Effort,
+  earlier: Int,
+  earlier_odds: Fraction,
+  later: Int,
+  later_odds: Fraction,
+) {
+  require 0 <= earlier <= later
+  require is_figure(earlier_odds, :odds, effort, earlier),
+    is_figure(later_odds, :odds, effort, later)
+  claim not earlier_odds.is_above(later_odds)
+
+  odds_keep_rising(effort, earlier, later)
+}
+
+proof fn odds_keep_rising(effort: Effort, earlier: Int, later: Int) {
+  require 0 <= earlier <= later
+  decreases later
+  claim expected(:odds, effort, effort.colony, earlier) * ways(effort).power(later)
+    <= expected(:odds, effort, effort.colony, later) * ways(effort).power(earlier)
+
+  if earlier < later {
+    odds_keep_rising(effort, earlier, later - 1)
+    odds_never_fall(effort, effort.colony, later - 1)
+    prove ways(effort).power(earlier) >= 0
+  }
+}
+
 // The cats that are still to be caught have places among those that are still to be booked.
 pub proof fn catch_has_places(effort: Effort, colony: Colony, evenings: Int) {
   require newly_neutered(effort, colony) >= 0
