@@ -47,6 +47,17 @@ fn Fraction.rounded_down(self, parts: Size) -> Nat {
 
 // Rounds down, so that 100.00% means certain, and odds never seem to reach a chance that they miss.
 pub fn Fraction.percent_text(self) -> Text {
+  claim if 0 < @numerator.value() * 10_000 < @denominator.value() {
+    result == "<0.01%"
+  } else {
+    result.size > 0
+      and result[result.size - 1] == '%'
+      and reads_as(
+        result.bytes[..result.size - 1],
+        @numerator.value() * 10_000 / @denominator.value(),
+      )
+  }
+
   hundredths = @rounded_down(hundredths_in_all)
   if hundredths.is_zero() and not @numerator.is_zero() { return "<0.01%" }
   "{with_two_places(hundredths)}%"
@@ -54,6 +65,8 @@ pub fn Fraction.percent_text(self) -> Text {
 
 // Rounds to the nearest hundredth, and a half goes up.
 pub fn Fraction.decimal_text(self) -> Text {
+  claim reads_as(result, (@numerator.value() * 200 / @denominator.value() + 1) / 2)
+
   with_two_places(@rounded_down(200).add(nat(1)).shr(1))
 }
 
@@ -69,7 +82,26 @@ fn divide(dividend: Nat, divisor: Nat) -> Nat {
   division.quotient
 }
 
+// True if the text is digits, a point and two more digits, and means this many hundredths.
+spec fn reads_as(text: [u8], hundredths: Int) -> Bool {
+  point = text.size - 3
+  if point < 1 or text[point] != '.' { return false }
+  digits = text[..point] + text[point + 1..]
+  value_of_digits(digits, 10) == hundredths and every digit in digits { '0' <= digit <= '9' }
+}
+
 fn with_two_places(hundredths: Nat) -> Text {
+  claim reads_as(result, hundredths.value())
+
   digits = hundredths.decimal().pad_start(3, '0')
+  proof decimal_back(hundredths.value())
+  proof zeros_add_nothing(3 - decimal(hundredths.value()).char_count(), decimal(hundredths.value()))
+  prove value_of_digits(digits, 10) == hundredths.value()
+  prove every digit in digits.bytes { '0' <= digit <= '9' }
+  prove digits.bytes[..digits.size - 2] + digits.bytes[digits.size - 2..] == digits.bytes
   "{digits[..digits.size - 2]}.{digits[digits.size - 2..]}"
+}
+
+proof fn zeros_add_nothing(zeros: Int, digits: [u8]) {
+  claim value_of_digits(repeated_byte('0', zeros) + digits, 10) == value_of_digits(digits, 10)
 }
