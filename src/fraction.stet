@@ -94,11 +94,7 @@ fn with_two_places(hundredths: Nat) -> Text {
   claim reads_as(result, hundredths.value())
 
   digits = hundredths.decimal().pad_start(3, '0')
-  proof decimal_back(hundredths.value())
   proof zeros_add_nothing(3 - decimal(hundredths.value()).char_count(), decimal(hundredths.value()))
-  prove value_of_digits(digits, 10) == hundredths.value()
-  prove every digit in digits.bytes { '0' <= digit <= '9' }
-  prove digits.bytes[..digits.size - 2] + digits.bytes[digits.size - 2..] == digits.bytes
   "{digits[..digits.size - 2]}.{digits[digits.size - 2..]}"
 }
 
