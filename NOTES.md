@@ -19,6 +19,7 @@ The spec is a short brief, so these are decisions that the owner may want to cha
    the limit does.
 5. The odds are exact, and the printed odds never promise more than the exact ones.
 6. We're never told that a trap or an evening helps more when it doesn't.
+7. The odds are between 0 and 1, and never fall as evenings are added.
 
 ## Other rules
 - A goal or a chance of 0 is already met, so the suggestion is 0 evenings. A colony with no

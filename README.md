@@ -72,16 +72,35 @@ unneutered, 6 traps, 4 places and 30 evenings, 40 cats take 0.2 seconds, 100 tak
 a minute and 320 take 12 minutes.
 
 ## How it's checked
-**Proved:**
+**Proved,** for runs that finish:
 - An evening's traps never hold more cats than came, or more than there are traps.
 - No evening catches more unneutered cats than remain, or than there are places.
 - However the evenings go, the numbers of bold and shy cats never change.
-- Going by the odds that were worked out, the suggestion is the fewest evenings that reach the
-  chance, and there's none only if every number within the limit falls short.
-- The verdict on another trap or evening agrees with the three odds that it's given.
+- Given the odds of each catch on one evening, a plan's odds, cats caught, places booked and places
+  unused are exact for every number of evenings. They're for the colony, chances, traps, places and
+  goal that the plan was given. src/exact.stet defines them, by going through every way that the
+  evenings can go.
+- The suggestion is the fewest evenings whose odds reach the chance, and there's none only if every
+  number within the limit falls short.
+- The verdict agrees with three odds: the plan's, the plan's with one more trap, and the plan's with
+  one more evening. (At the largest number of traps that can be typed, which is more than there can
+  be cats, no trap is added.)
+- The odds never fall as evenings are added.
+- Odds that are written as a percentage are rounded down to a hundredth, or are <0.01% if they're
+  that small but not zero. Averages are rounded to the nearest hundredth.
 
-**Checked on every run:** the odds of each evening's possible catches add up to exactly one.
+**Checked on every run:** the odds of each evening's possible catches add up to exactly one. If they
+didn't, the command would stop without a report. Two more rules are proved from that check:
+- A plan's odds are between 0 and 1.
+- The expected catch is within the expected places booked, so the unused appointments are never
+  negative. The code has a panic for that case, which is proved to be out of reach.
 
-**Only tested:** the odds and averages themselves, which odds are given to the verdict, reading the
-options and printing the report. The figures have to equal those of a separate model that follows
-each cat, for up to five cats. Larger colonies are compared with a simulation and with a formula.
+**Only tested:**
+- The odds of each catch on one evening, which is where the proofs start. They have to equal those
+  of a model that follows each cat, for up to five cats, and of one that keeps a tally, for
+  generated colonies of up to 14 and a fixed one of 20. Whole forecasts are also compared with a
+  simulation of 18 cats and a formula for 100.
+- Reading and refusing the options, which figure goes where in the report, how far its table runs,
+  and the lowest terms that `--exact` prints. For generated options with up to five cats, every line
+  has to match a report that's written from the cat-by-cat model.
+- That a run finishes without a panic.
