@@ -1,3 +1,4 @@
+import tasks
 import ./fraction { Fraction, nat }
 import ./model
 import ./percent { Hundredths }
@@ -56,4 +57,18 @@ test "another trap and another evening have the model's odds" (sample: Sample, e
   advice = Plan(Request { effort: sample.effort(), chance, max_evenings: 3, evenings }).advice
   expect advice.with_trap.exact_text() == model_odds(sample, sample.traps + 1, evenings)
   expect advice.with_evening.exact_text() == model_odds(sample, sample.traps, evenings + 1)
+}
+
+test "looking through 1,000 evenings for a chance that's out of reach takes little memory" {
+  effort = Effort {
+    colony: colony_of((8, 6), (4, 1)),
+    habits: habits((6000, 8000), (3000, 500)),
+    resources: Resources { traps: 4, places: 2 },
+    goal: 4,
+  }
+
+  chance = Percent { hundredths: 10_000 }
+  request = Request { effort, chance, max_evenings: 1000, evenings: none }
+  limits = tasks.Limits { memory: 4 << 20 }
+  expect tasks.isolated(limits: limits, () => Plan(request).suggested) is none
 }
