@@ -2,6 +2,7 @@ import tasks
 import ./fraction { Fraction, nat }
 import ./model
 import ./percent { Hundredths }
+import ./report
 import ./samples { Sample, Spare, colony_of, habits }
 import ./traps { Resources }
 
@@ -71,4 +72,27 @@ test "looking through 1,000 evenings for a chance that's out of reach takes litt
   request = Request { effort, chance, max_evenings: 1000, evenings: none }
   limits = tasks.Limits { memory: 4 << 20 }
   expect tasks.isolated(limits: limits, () => Plan(request).suggested) is none
+}
+
+// The options that can make a plan long.
+type Length = by_limit | by_evenings | by_both
+
+test "a plan and its report take no more than a fixed amount of memory for each evening" (
+  sample: Sample,
+  chance: Percent,
+  length: Length,
+  is_exact: Bool,
+) {
+  many = 400
+  request = Request {
+    effort: sample.effort(),
+    chance,
+    max_evenings: if length is :by_evenings { 3 } else { many },
+    evenings: if length is :by_limit { none } else { many },
+  }
+
+  // The test fails if this goes over its limit.
+  limits = tasks.Limits { memory: many * 4096 }
+  text = tasks.isolated(limits: limits, () => report.text(request, Plan(request), is_exact))
+  expect length is :by_limit or text.contains("With {many} evenings:")
 }
