@@ -47,16 +47,7 @@ fn Fraction.rounded_down(self, parts: Size) -> Nat {
 
 // Rounds down, so that 100.00% means certain, and odds never seem to reach a chance that they miss.
 pub fn Fraction.percent_text(self) -> Text {
-  claim if 0 < @numerator.value() * 10_000 < @denominator.value() {
-    result == "<0.01%"
-  } else {
-    result.size > 0
-      and result[result.size - 1] == '%'
-      and reads_as(
-        result.bytes[..result.size - 1],
-        @numerator.value() * 10_000 / @denominator.value(),
-      )
-  }
+  claim shows_odds(result, @numerator.value(), @denominator.value())
 
   hundredths = @rounded_down(hundredths_in_all)
   if hundredths.is_zero() and not @numerator.is_zero() { return "<0.01%" }
@@ -65,7 +56,7 @@ pub fn Fraction.percent_text(self) -> Text {
 
 // Rounds to the nearest hundredth, and a half goes up.
 pub fn Fraction.decimal_text(self) -> Text {
-  claim reads_as(result, (@numerator.value() * 200 / @denominator.value() + 1) / 2)
+  claim shows_average(result, @numerator.value(), @denominator.value())
 
   with_two_places(@rounded_down(200).add(nat(1)).shr(1))
 }
@@ -80,6 +71,20 @@ pub fn Fraction.exact_text(self) -> Text {
 fn divide(dividend: Nat, divisor: Nat) -> Nat {
   division = dividend.div_rem(divisor) else panic("a divisor is never zero")
   division.quotient
+}
+
+// True if the text is these odds as a percentage, rounded down.
+pub spec fn shows_odds(text: [u8], numerator: Int, denominator: Int) -> Bool {
+  if 0 < numerator * 10_000 < denominator { return text == "<0.01%" }
+  denominator > 0
+    and text.size > 0
+    and text[text.size - 1] == '%'
+    and reads_as(text[..text.size - 1], numerator * 10_000 / denominator)
+}
+
+// True if the text is this average, to the nearest hundredth.
+pub spec fn shows_average(text: [u8], numerator: Int, denominator: Int) -> Bool {
+  denominator > 0 and reads_as(text, (numerator * 200 / denominator + 1) / 2)
 }
 
 // True if the text is digits, a point and two more digits, and means this many hundredths.

@@ -1,9 +1,10 @@
 // Chooses how many evenings to plan for, and tries the plan with another trap or evening.
 import ./advice { Advice }
-import ./exact { is_figure }
+import ./exact { expected, is_figure, ways }
 import ./forecast { Effort, Forecast, Outlook }
 import ./fraction { Fraction }
 import ./percent { Percent }
+import ./row { Row }
 import ./traps { Resources }
 
 pub data Request {
@@ -14,77 +15,61 @@ pub data Request {
 }
 
 pub data Plan {
-  outlooks: List<Outlook>,  // After no evenings, one evening and so on.
+  rows: List<Row>,  // After no evenings, one evening and so on.
   suggested: Size?,
-  evenings: Size,  // The number that was asked for, or else suggested, or else the limit.
+  outlook: Outlook,  // For the evenings that were asked for, or else suggested, or else the limit.
   advice: Advice,
 }
 
 pub fn Plan.new(request: Request) -> Plan {
-  claim every evenings, outlook in result.outlooks { outlook.evenings == evenings }
-  claim every outlook in result.outlooks { outlook.is_exact(request.effort) }
-  claim result.evenings == (request.evenings else result.suggested else request.max_evenings)
-  claim result.evenings < result.outlooks.size
-
-  // The suggestion is within the limit and reaches the chance, and no fewer evenings do.
-  claim if result.suggested is some(suggested) {
-    suggested <= request.max_evenings
-      and suggested < result.outlooks.size
-      and result.outlooks[suggested].odds.is_at_least(request.chance)
-      and all_miss(result.outlooks, suggested, request.chance)
-  }
-
-  // There's no suggestion only if every number within the limit was tried, and fell short.
-  claim if result.suggested is none {
-    all_miss(result.outlooks, request.max_evenings + 1, request.chance)
-  }
+  claim is_table(result.rows, request.effort)
+  claim result.rows.size > max(result.outlook.evenings, result.suggested else request.max_evenings)
+  claim is_fewest(result.suggested, request, request.max_evenings)
+  claim result.outlook.evenings
+    == (request.evenings else result.suggested else request.max_evenings)
+  claim result.outlook.is_exact(request.effort)
 
   // The verdict compares the plan with itself plus one trap, and with itself plus one evening.
-  claim result.advice.is_fair(result.outlooks[result.evenings].odds)
-  claim is_figure(result.advice.with_trap, :odds, one_more_trap(request.effort), result.evenings)
-  claim is_figure(result.advice.with_evening, :odds, request.effort, result.evenings + 1)
+  claim result.advice.is_fair(result.outlook.odds)
+  claim is_figure(
+    result.advice.with_trap,
+    :odds,
+    one_more_trap(request.effort),
+    result.outlook.evenings,
+  )
+  claim is_figure(result.advice.with_evening, :odds, request.effort, result.outlook.evenings + 1)
 
-  // No odds are above one, and allowing more evenings never makes them worse.
-  claim every outlook in result.outlooks { outlook.odds.is_at_most_one() }
+  // No odds are above one, and another evening never makes them worse.
+  claim result.outlook.odds.is_at_most_one()
   claim result.advice.with_trap.is_at_most_one() and result.advice.with_evening.is_at_most_one()
-  claim every later, outlook in result.outlooks {
-    every earlier in 0..later { not result.outlooks[earlier].odds.is_above(outlook.odds) }
+  claim not result.outlook.odds.is_above(result.advice.with_evening)
+
+  var search = Search(request)
+  while search.latest.evenings < search.planned() {
+    invariant search.request == request and search.latest.evenings <= search.planned()
+
+    search.add_evening()
   }
 
-  claim not result.outlooks[result.evenings].odds.is_above(result.advice.with_evening)
-
-  var forecast = Forecast(request.effort)
-  var outlooks: List<Outlook> = [forecast.outlook()]
-  var suggested: Size? = none
-  for evenings in 0..=request.max_evenings {
-    follow(edit forecast, edit outlooks, evenings)
-    if outlooks[evenings].odds.reaches(request.chance) {
-      suggested = evenings
-      break
-    }
-  }
-
-  planned = request.evenings else suggested else request.max_evenings
-  follow(edit forecast, edit outlooks, planned + 1)
+  outlook = search.latest
+  search.add_evening()
+  proof exact.later_odds_are_no_lower(
+    request.effort, outlook.evenings, outlook.odds, search.latest.evenings, search.latest.odds,
+  )
   advice = Advice(
-    planned: outlooks[planned].odds,
-    with_trap: odds_with_another_trap(request.effort, planned),
-    with_evening: outlooks[planned + 1].odds,
+    planned: outlook.odds,
+    with_trap: odds_with_another_trap(request.effort, outlook.evenings),
+    with_evening: search.latest.odds,
   )
 
-  prove every later, outlook in outlooks {
-    every earlier in 0..later { not outlooks[earlier].odds.is_above(outlook.odds) }
-  } by {
-    exact.later_odds_are_no_lower(
-      request.effort,
-      earlier,
-      outlooks[earlier].odds,
-      later,
-      outlook.odds,
-    )
+  // The neighbors may have asked about fewer evenings than it takes.
+  while search.suggested is none and search.latest.evenings < request.max_evenings {
+    invariant search.request == request and search.planned() == outlook.evenings
+
+    search.add_evening()
   }
 
-  Plan { outlooks, suggested, evenings: planned, advice }
+  Plan { rows: search.rows, suggested: search.suggested, outlook, advice }
 }
 
 fn odds_with_another_trap(effort: Effort, evenings: Size) -> Fraction {
@@ -103,28 +88,64 @@ spec fn one_more_trap(effort: Effort) -> Effort {
   Effort { ..effort, resources: Resources { traps: traps + 1, places: effort.resources.places } }
 }
 
-spec fn all_miss(outlooks: [Outlook], count: Int, chance: Percent) -> Bool {
-  count <= outlooks.size and every at in 0..count { not outlooks[at].odds.is_at_least(chance) }
+spec fn is_table(rows: [Row], effort: Effort) -> Bool {
+  every evenings, row in rows { row.evenings == evenings and row.is_for(effort) }
 }
 
-spec fn is_history(outlooks: [Outlook], forecast: Forecast) -> Bool {
-  outlooks.size == forecast.evenings + 1
-    and every evenings, outlook in outlooks { outlook.evenings == evenings }
-    and every outlook in outlooks {
-      outlook.is_exact(forecast.effort) and outlook.odds.is_at_most_one()
-    }
+// A suggestion is within the limit and reaches the chance, and no fewer evenings do. There's none
+// only if every number within the limit falls short.
+spec fn is_fewest(suggested: Size?, request: Request, limit: Int) -> Bool {
+  if suggested is some(evenings) {
+    evenings <= limit
+      and is_enough(evenings, request)
+      and every fewer in 0..evenings { not is_enough(fewer, request) }
+  } else {
+    every evenings in 0..=limit { not is_enough(evenings, request) }
+  }
 }
 
-// Adds evenings to the forecast, and their outlooks to the list, until there are at least this
-// many.
-fn follow(edit forecast: Forecast, edit outlooks: List<Outlook>, evenings: Int) {
-  proved require is_history(outlooks, forecast)
-  claim is_history(outlooks, forecast) and evenings < outlooks.size
-  claim forecast.effort == old forecast.effort
-  claim outlooks[..(old outlooks).size] == old outlooks
+spec fn is_enough(evenings: Int, request: Request) -> Bool {
+  expected(:odds, request.effort, request.effort.colony, evenings) * 10_000
+    >= request.chance.hundredths * ways(request.effort).power(evenings)
+}
 
-  while forecast.evenings < evenings {
-    forecast.add_evening()
-    outlooks.push(forecast.outlook())
+// Goes through the evenings in turn, looking for the first that reaches the chance.
+type Search {
+  request: Request,
+  forecast: Forecast,
+  latest: Outlook,
+  rows: List<Row>,
+  suggested: Size?,
+}
+  claim @forecast.effort == @request.effort and @latest.evenings == @forecast.evenings
+  claim @latest.is_exact(@request.effort) and @latest.odds.is_at_most_one()
+  claim is_table(@rows, @request.effort) and @rows.size == @latest.evenings + 1
+  claim is_fewest(@suggested, @request, min(@latest.evenings, @request.max_evenings))
+
+fn Search.new(request: Request) -> Search {
+  forecast = Forecast(request.effort)
+  latest = forecast.outlook()
+  Search {
+    request,
+    forecast,
+    latest,
+    rows: [Row(latest)],
+    suggested: if latest.odds.reaches(request.chance) { 0 } else { none },
+  }
+}
+
+// The evenings to plan for, going by what's been found so far.
+fn Search.planned(self) -> Size { @request.evenings else @suggested else @request.max_evenings }
+
+fn Search.add_evening(edit self) {
+  claim @request == old @request and @latest.evenings == old @latest.evenings + 1
+
+  @forecast.add_evening()
+  @latest = @forecast.outlook()
+  @rows.push(Row(@latest))
+  if @suggested is none
+      and @latest.evenings <= @request.max_evenings
+      and @latest.odds.reaches(@request.chance) {
+    @suggested = @latest.evenings
   }
 }

@@ -14,9 +14,9 @@ const coin_toss = Effort {
   goal: 1,
 }
 
-fn plan_for(hundredths: Hundredths, max_evenings: Size, evenings: Size?) -> (Size?, Size) {
+fn plan_for(hundredths: Hundredths, max_evenings: Size, evenings: Size?) -> (Size?, Int) {
   plan = Plan(Request { effort: coin_toss, chance: Percent { hundredths }, max_evenings, evenings })
-  (plan.suggested, plan.evenings)
+  (plan.suggested, plan.outlook.evenings)
 }
 
 test plan_for {

@@ -5,17 +5,16 @@ import ./colony { Group }
 import ./evening { Readiness }
 import ./forecast { Effort, Outlook }
 import ./plan { Plan, Request }
+import ./row { Row }
 
 pub fn text(request: Request, plan: Plan, is_exact: Bool) -> Text {
   var sections: List<Text> = [colony_table(request.effort), aims(request.effort)]
 
-  last_row = max(plan.evenings, plan.suggested else request.max_evenings)
-  if last_row > 0 {
-    sections.push(evenings_table(plan.outlooks[1..last_row + 1]))
-  }
+  last_row = max(plan.outlook.evenings, plan.suggested else request.max_evenings)
+  if last_row > 0 { sections.push(evenings_table(plan.rows[1..last_row + 1])) }
 
   sections.push(suggestion(request, plan))
-  sections.push(expectations(plan.outlooks[plan.evenings]))
+  sections.push(expectations(plan.outlook))
   sections.push(comparison(plan.advice))
   if is_exact { sections.push(exact_figures(plan)) }
   sections.join("\n")
@@ -44,22 +43,16 @@ fn aims(effort: Effort) -> Text {
   "Each evening: {traps} and {places}.\nGoal: catch {effort.goal} of {remaining}.\n"
 }
 
-fn evenings_table(outlooks: [Outlook]) -> Text {
-  var rows: List<List<Text>> = [
+fn evenings_table(rows: [Row]) -> Text {
+  var cells: List<List<Text>> = [
     ["Evenings", "Odds of goal", "Cats caught", "Places booked", "Places unused"],
   ]
 
-  for outlook in outlooks {
-    rows.push([
-      "{outlook.evenings}",
-      outlook.odds.percent_text(),
-      outlook.caught.decimal_text(),
-      outlook.booked.decimal_text(),
-      outlook.unused.decimal_text(),
-    ])
+  for row in rows {
+    cells.push(["{row.evenings}", row.odds, row.caught, row.booked, row.unused])
   }
 
-  unicode.format_table(rows, [:right, :right, :right, :right, :right])
+  unicode.format_table(cells, [:right, :right, :right, :right, :right])
 }
 
 fn suggestion(request: Request, plan: Plan) -> Text {
@@ -97,11 +90,10 @@ table verdict_text(verdict: Verdict) -> Str {
 }
 
 fn exact_figures(plan: Plan) -> Text {
-  outlook = plan.outlooks[plan.evenings]
   """
     As exact fractions:
-      Odds of reaching the goal: {outlook.odds.exact_text()}
-      Expected unused appointments: {outlook.unused.exact_text()}
+      Odds of reaching the goal: {plan.outlook.odds.exact_text()}
+      Expected unused appointments: {plan.outlook.unused.exact_text()}
       Odds with one more trap: {plan.advice.with_trap.exact_text()}
       Odds with one more evening: {plan.advice.with_evening.exact_text()}
 
