@@ -175,6 +175,33 @@ test "a capture changes nothing unless the user says so" with scenarios {
   })
 }
 
+// Returns the arguments without this option and its value.
+fn without(arguments: Str, option: Str) -> Text {
+  (before, some(rest)) = arguments.cut_text("{option} ") else panic("the option was given")
+  "{before}{rest.cut(' ').1 else ""}"
+}
+
+test "an option that's left out has its default, whatever the others are" (question: Question)
+    with scenarios {
+  sample = question.sample
+  defaults: List<(Text, Text)> = [
+    ("--bold-neutered", "0"),
+    ("--shy-neutered", "0"),
+    ("--bold-reenters", "{sample.habits.bold.before}"),
+    ("--shy-reenters", "{sample.habits.shy.before}"),
+    ("--goal", "{sample.members.count(cat => not cat.is_neutered)}"),
+    ("--chance", "90"),
+    ("--max-evenings", "30"),
+  ]
+
+  with_tool(() => {
+    for (option, value) in defaults {
+      others = without(question.arguments(), option)
+      expect output_of(others) == output_of("{others} {option} {value}")
+    }
+  })
+}
+
 test "a colony with no cats left to catch needs no evenings" with scenarios {
   with_tool(() => {
     output = output_of("--bold 0 --bold-enters 50 --shy 0 --shy-enters 5 --traps 1 --places 1")
