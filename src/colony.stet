@@ -14,9 +14,12 @@ pub fn Colony.total(self) -> Int { @bold.cats + @shy.cats }
 
 pub fn Colony.neutered(self) -> Int { @bold.neutered + @shy.neutered }
 
-pub fn Colony.unneutered(self) -> Int { @bold.unneutered() + @shy.unneutered() }
+pub fn Colony.unneutered(self) -> Int {
+  // Every cat is counted once, as neutered or as still to be caught.
+  claim result + @neutered() == @total()
 
-pub fn Catch.total(self) -> Int { @bold + @shy }
+  @bold.unneutered() + @shy.unneutered()
+}
 
 pub fn Colony.can_give(self, caught: Catch) -> Bool {
   caught.bold <= @bold.unneutered() and caught.shy <= @shy.unneutered()
