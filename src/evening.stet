@@ -20,13 +20,13 @@ pub data Outcome { caught: Catch, weight: Nat }
 pub type Evening {
   pub readonly resources: Resources,
   pub readonly denominator: Nat,  // The weights of an evening's outcomes add up to this.
-  habits: Habits,
+  pub readonly habits: Habits,
   counting: Counting,
   catching: List<List<List<Nat>>>,  // See `catching_table`.
 }
 
 pub fn Evening.new(colony: Colony, habits: Habits, resources: Resources) -> Evening {
-  claim result.resources == resources
+  claim result.resources == resources and result.habits == habits
 
   counting = Counting(colony.total())
   decisions = nat(hundredths_in_all / habits.unit()).pow(colony.total())
