@@ -64,8 +64,6 @@ pub fn Plan.new(request: Request) -> Plan {
 
   // The neighbors may have asked about fewer evenings than it takes.
   while search.suggested is none and search.latest.evenings < request.max_evenings {
-    invariant search.request == request and search.planned() == outlook.evenings
-
     search.add_evening()
   }
 

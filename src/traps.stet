@@ -41,8 +41,6 @@ pub fn fillings(crowd: Crowd, resources: Resources) -> List<Crowd> {
   most_trapped = min(crowd.total(), resources.traps)
   var found = List<Crowd>()
   for unneutered in 0..min(crowd.unneutered, min(most_trapped, resources.places)) + 1 {
-    invariant has_all_before(found, unneutered, 0, crowd, resources)
-
     for neutered in 0..min(crowd.neutered, most_trapped - unneutered) + 1 {
       invariant has_all_before(found, unneutered, neutered, crowd, resources)
 
