@@ -5,11 +5,18 @@ The spec is a short brief, so these are decisions that the owner may want to cha
 - **Are places booked for each evening, or for the whole effort?** For each evening, the same number
   every time. An unused place doesn't carry over.
 - **What happens when the goal is reached early?** The neighbors finish that evening and book no
-  more, so the evenings after it add no unused appointments.
+  more, so the evenings after it add no unused appointments. If all 8 evenings of README.md's example
+  had to be booked ahead, 12.15 places would go unused, and not 7.30.
 - **Does every capture change a cat's readiness, or only the first?** Only the first. A cat that's
   already neutered counts as having been caught once.
 - **Is a trap reset after a neutered cat enters it?** No. It stays occupied until the evening ends.
+  With resetting, the example would need 5 evenings, and not 8.
 - **When is a newly neutered cat back?** By the next trapping evening, which needn't be the next day.
+- **Should a huge colony or number of evenings be refused?** Neither is, since the spec gives no
+  limit. But 1,000 cats take over 2 GB, so a typing slip can use up the memory or run for hours.
+- **What does "helps" mean?** That it raises the exact odds of the goal, by any amount. So there can
+  be a winner when both odds print as 99.99%, and "neither helps" when one more evening is still too
+  few, though several more would do. The expected catch could settle those cases instead.
 
 ## Rules that must always hold
 1. A cat occupies at most one trap in an evening, and a trap holds at most one cat.

@@ -69,17 +69,22 @@ and the comparison use the exact odds, which are only as good as the chances tha
 
 There's no limit on the colony's size, but time and memory grow steeply. With half the cats
 unneutered, 6 traps, 4 places and 30 evenings, 40 cats take 0.2 seconds, 100 take 4 seconds, 200 take
-a minute and 320 take 12 minutes.
+a minute and 320 take 12 minutes. Chances with decimals can take over twice as long, and more traps
+and places take longer too.
+
+There's no limit on the evenings either. Memory grows in proportion to them, and time with their
+square: for the colony above, 1,000 evenings take 0.2 seconds and 10,000 take 15 seconds.
 
 ## How it's checked
 **Proved,** for runs that finish:
-- An evening's traps never hold more cats than came, or more than there are traps.
+- In each way of filling the traps that's counted, they hold no more cats than came, and no more
+  than there are traps. No possible way is missing from the list of them.
 - No evening catches more unneutered cats than remain, or than there are places.
 - However the evenings go, the numbers of bold and shy cats never change.
 - Given the odds of each catch on one evening, a plan's odds, cats caught, places booked and places
   unused are exact for every number of evenings. They're for the colony, chances, traps, places and
-  goal that the plan was given. src/exact.stet defines them, by going through every way that the
-  evenings can go.
+  goal that the plan was given, and each row of the table has them rounded. src/exact.stet defines
+  them, by going through every way that the evenings can go.
 - The suggestion is the fewest evenings whose odds reach the chance, and there's none only if every
   number within the limit falls short.
 - The verdict agrees with three odds: the plan's, the plan's with one more trap, and the plan's with
@@ -100,7 +105,9 @@ didn't, the command would stop without a report. Two more rules are proved from 
   of a model that follows each cat, for up to five cats, and of one that keeps a tally, for
   generated colonies of up to 14 and a fixed one of 20. Whole forecasts are also compared with a
   simulation of 18 cats and a formula for 100.
-- Reading and refusing the options, which figure goes where in the report, how far its table runs,
-  and the lowest terms that `--exact` prints. For generated options with up to five cats, every line
-  has to match a report that's written from the cat-by-cat model.
+- Reading and refusing the options, their defaults, the report's words for the suggestion and the
+  verdict, which figure goes where, how far the table runs, and the lowest terms that `--exact`
+  prints. For generated options with up to five cats, every line has to match a report that's
+  written from the cat-by-cat model.
+- That memory grows no faster than the evenings, for up to 1,000 of them.
 - That a run finishes without a panic.
