@@ -3,10 +3,10 @@ import ./fraction { Fraction }
 
 pub type Verdict = trap | evening | equal | neither
 
-// The odds of reaching the goal with each addition to a plan.
+// One figure with each addition to a plan: the odds of reaching the goal, or the cats caught.
 pub data Advice { with_trap: Fraction, with_evening: Fraction, verdict: Verdict }
 
-// An addition helps only if it raises the odds above those of the plan as it is.
+// An addition helps only if it raises the figure above that of the plan as it is.
 pub spec fn Advice.is_fair(self, planned: Fraction) -> Bool {
   match @verdict {
     :trap => @with_trap.is_above(planned) and @with_trap.is_above(@with_evening)

@@ -23,6 +23,8 @@ pub spec fn Fraction.is_at_least(self, chance: Percent) -> Bool {
 // It can't be below zero, since both of its parts are Nats.
 pub spec fn Fraction.is_at_most_one(self) -> Bool { @numerator.value() <= @denominator.value() }
 
+pub fn Fraction.is_zero(self) -> Bool { @numerator.is_zero() }
+
 // Returns -1, 0 or 1, as this is less than, equal to or more than `other`.
 pub fn Fraction.compare(self, other: Fraction) -> Int {
   claim (result > 0) == @is_above(other)

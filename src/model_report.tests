@@ -44,6 +44,12 @@ pub fn Question.report(self) -> List<Text> {
   planned = history[evenings]
   with_trap = @history(@sample.traps + 1, evenings)[evenings]
   with_evening = history[evenings + 1]
+  is_out_of_reach = with_trap.done.is_zero() and with_evening.done.is_zero()
+  catches: List<(Text, Totals)> = [
+    ("Cats caught as planned", planned),
+    ("Cats caught with one more trap", with_trap),
+    ("Cats caught with one more evening", with_evening),
+  ]
 
   var lines = @heading() + table_lines(history[..max(evenings, suggested else @max_evenings) + 1])
   wanted = "a chance of at least {typed(@chance)}"
@@ -58,10 +64,19 @@ pub fn Question.report(self) -> List<Text> {
     "Odds of reaching the goal: {odds(planned)}",
     "Expected unused appointments: {average(planned.unused, planned)}",
     "",
-    verdict(planned, with_trap, with_evening),
+    if is_out_of_reach {
+      "Neither another trap nor another evening brings the goal within reach:"
+    } else {
+      verdict(planned, with_trap, with_evening)
+    },
     "Odds with one more trap: {odds(with_trap)}",
     "Odds with one more evening: {odds(with_evening)}",
   ])
+
+  if is_out_of_reach {
+    lines.extend(["", catch_verdict(planned, with_trap, with_evening)])
+    lines.extend(catches.map(((label, totals)) => "{label}: {average(totals.caught, totals)}"))
+  }
 
   if @is_exact {
     lines.extend([
@@ -72,6 +87,10 @@ pub fn Question.report(self) -> List<Text> {
       "Odds with one more trap: {exact(with_trap.done, with_trap)}",
       "Odds with one more evening: {exact(with_evening.done, with_evening)}",
     ])
+
+    if is_out_of_reach {
+      lines.extend(catches.map(((label, totals)) => "{label}: {exact(totals.caught, totals)}"))
+    }
   }
 
   lines
@@ -133,6 +152,22 @@ fn verdict(planned: Totals, with_trap: Totals, with_evening: Totals) -> Text {
 
 fn beats(first: Totals, second: Totals) -> Bool {
   first.done.mul(second.denominator).compare(second.done.mul(first.denominator)) > 0
+}
+
+fn catch_verdict(planned: Totals, with_trap: Totals, with_evening: Totals) -> Text {
+  if not catches_more(with_trap, planned) and not catches_more(with_evening, planned) {
+    "Neither another trap nor another evening catches more cats:"
+  } else if catches_more(with_trap, with_evening) {
+    "Another trap catches more cats than another evening:"
+  } else if catches_more(with_evening, with_trap) {
+    "Another evening catches more cats than another trap:"
+  } else {
+    "Another trap and another evening add equally to the catch:"
+  }
+}
+
+fn catches_more(first: Totals, second: Totals) -> Bool {
+  first.caught.mul(second.denominator).compare(second.caught.mul(first.denominator)) > 0
 }
 
 fn typed(hundredths: Int) -> Text {

@@ -2,7 +2,6 @@
 import ./advice { Advice }
 import ./exact { expected, is_figure, ways }
 import ./forecast { Effort, Forecast, Outlook }
-import ./fraction { Fraction }
 import ./percent { Percent }
 import ./row { Row }
 import ./traps { Resources }
@@ -18,7 +17,8 @@ pub data Plan {
   rows: List<Row>,  // After no evenings, one evening and so on.
   suggested: Size?,
   outlook: Outlook,  // For the evenings that were asked for, or else suggested, or else the limit.
-  advice: Advice,
+  advice: Advice,  // By the odds of the goal.
+  catch_advice: Advice?,  // By the cats caught, if neither addition gives the goal any chance.
 }
 
 pub fn Plan.new(request: Request) -> Plan {
@@ -39,6 +39,26 @@ pub fn Plan.new(request: Request) -> Plan {
   )
   claim is_figure(result.advice.with_evening, :odds, request.effort, result.outlook.evenings + 1)
 
+  // The catches of the same three plans are compared just when both additions' odds are zero.
+  claim (result.catch_advice is not none)
+    == (result.advice.with_trap.numerator.value() == 0
+      and result.advice.with_evening.numerator.value() == 0)
+  claim if result.catch_advice is some(catches) {
+    catches.is_fair(result.outlook.caught)
+      and is_figure(
+        catches.with_trap,
+        :caught,
+        one_more_trap(request.effort),
+        result.outlook.evenings,
+      )
+      and is_figure(catches.with_evening, :caught, request.effort, result.outlook.evenings + 1)
+  }
+
+  // Turning to the catches never hides a chance of the goal, or an addition that raises it.
+  claim if result.catch_advice is not none {
+    result.outlook.odds.numerator.value() == 0 and result.advice.verdict is :neither
+  }
+
   // No odds are above one, and another evening never makes them worse.
   claim result.outlook.odds.is_at_most_one()
   claim result.advice.with_trap.is_at_most_one() and result.advice.with_evening.is_at_most_one()
@@ -56,28 +76,32 @@ pub fn Plan.new(request: Request) -> Plan {
   proof exact.later_odds_are_no_lower(
     request.effort, outlook.evenings, outlook.odds, search.latest.evenings, search.latest.odds,
   )
-  advice = Advice(
-    planned: outlook.odds,
-    with_trap: odds_with_another_trap(request.effort, outlook.evenings),
-    with_evening: search.latest.odds,
-  )
+  with_evening = search.latest
+  with_trap = outlook_with_another_trap(request.effort, outlook.evenings)
+  advice = Advice(outlook.odds, with_trap.odds, with_evening.odds)
+  catch_advice: Advice? = if with_trap.odds.is_zero() and with_evening.odds.is_zero() {
+    Advice(outlook.caught, with_trap.caught, with_evening.caught)
+  } else {
+    none
+  }
 
   // The neighbors may have asked about fewer evenings than it takes.
   while search.suggested is none and search.latest.evenings < request.max_evenings {
     search.add_evening()
   }
 
-  Plan { rows: search.rows, suggested: search.suggested, outlook, advice }
+  Plan { rows: search.rows, suggested: search.suggested, outlook, advice, catch_advice }
 }
 
-fn odds_with_another_trap(effort: Effort, evenings: Size) -> Fraction {
-  claim is_figure(result, :odds, one_more_trap(effort), evenings) and result.is_at_most_one()
+fn outlook_with_another_trap(effort: Effort, evenings: Size) -> Outlook {
+  claim result.evenings == evenings and result.is_exact(one_more_trap(effort))
+  claim result.odds.is_at_most_one()
 
   // The largest Int is more traps than there can be cats, so another would change nothing.
   resources = Resources { ..effort.resources, traps: effort.resources.traps.saturating_add(1) }
   var forecast = Forecast(Effort { ..effort, resources })
   for _ in 0..evenings { forecast.add_evening() }
-  forecast.outlook().odds
+  forecast.outlook()
 }
 
 spec fn one_more_trap(effort: Effort) -> Effort {

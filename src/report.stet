@@ -15,8 +15,14 @@ pub fn text(request: Request, plan: Plan, is_exact: Bool) -> Text {
 
   sections.push(suggestion(request, plan))
   sections.push(expectations(plan.outlook))
-  sections.push(comparison(plan.advice))
-  if is_exact { sections.push(exact_figures(plan)) }
+  if plan.catch_advice is some(catches) {
+    sections.push(odds_comparison(out_of_reach, plan.advice))
+    sections.push(catch_comparison(plan.outlook, catches))
+  } else {
+    sections.push(odds_comparison(odds_heading(plan.advice.verdict), plan.advice))
+  }
+
+  if is_exact { sections.push(exact_figures(plan) + exact_catches(plan)) }
   sections.join("\n")
 }
 
@@ -73,20 +79,39 @@ fn expectations(outlook: Outlook) -> Text {
     """
 }
 
-fn comparison(advice: Advice) -> Text {
+fn odds_comparison(heading: Str, advice: Advice) -> Text {
   """
-    {verdict_text(advice.verdict)}
+    {heading}
       Odds with one more trap: {advice.with_trap.percent_text()}
       Odds with one more evening: {advice.with_evening.percent_text()}
 
     """
 }
 
-table verdict_text(verdict: Verdict) -> Str {
+table odds_heading(verdict: Verdict) -> Str {
   :trap    => "Another trap helps more than another evening:"
   :evening => "Another evening helps more than another trap:"
   :equal   => "Another trap and another evening help equally:"
   :neither => "Neither another trap nor another evening helps:"
+}
+
+const out_of_reach = "Neither another trap nor another evening brings the goal within reach:"
+
+fn catch_comparison(planned: Outlook, catches: Advice) -> Text {
+  """
+    {catch_heading(catches.verdict)}
+      Cats caught as planned: {planned.caught.decimal_text()}
+      Cats caught with one more trap: {catches.with_trap.decimal_text()}
+      Cats caught with one more evening: {catches.with_evening.decimal_text()}
+
+    """
+}
+
+table catch_heading(verdict: Verdict) -> Str {
+  :trap    => "Another trap catches more cats than another evening:"
+  :evening => "Another evening catches more cats than another trap:"
+  :equal   => "Another trap and another evening add equally to the catch:"
+  :neither => "Neither another trap nor another evening catches more cats:"
 }
 
 fn exact_figures(plan: Plan) -> Text {
@@ -98,4 +123,11 @@ fn exact_figures(plan: Plan) -> Text {
       Odds with one more evening: {plan.advice.with_evening.exact_text()}
 
     """
+}
+
+fn exact_catches(plan: Plan) -> Text {
+  catches = plan.catch_advice else return ""
+  "  Cats caught as planned: {plan.outlook.caught.exact_text()}\n"
+    + "  Cats caught with one more trap: {catches.with_trap.exact_text()}\n"
+    + "  Cats caught with one more evening: {catches.with_evening.exact_text()}\n"
 }
