@@ -345,6 +345,90 @@ test "a goal that's already certain isn't called out of reach" with scenarios {
   })
 }
 
+test "a winner at 99.99% against 99.99% is explained" with scenarios {
+  arguments = "--bold 2 --bold-neutered 1 --bold-enters 95 --bold-reenters 10 --shy 0 "
+    + "--shy-enters 0 --traps 1 --places 1 --evenings 5"
+  expected = """
+    Kind  Cats  Neutered  Enters a trap  After a capture
+    Bold     2         1            95%              10%
+    Shy      0         0             0%               0%
+
+    Each evening: 1 trap and 1 veterinary place.
+    Goal: catch 1 of 1 unneutered cat.
+
+    Evenings  Odds of goal  Cats caught  Places booked  Places unused
+           1        90.25%         0.90           1.00           0.10
+           2        99.04%         0.99           1.10           0.11
+           3        99.90%         1.00           1.11           0.11
+           4        99.99%         1.00           1.11           0.11
+           5        99.99%         1.00           1.11           0.11
+
+    Suggested: 1 evening, the fewest with a chance of at least 90%.
+
+    With 5 evenings:
+      Odds of reaching the goal: 99.99%
+      Expected unused appointments: 0.11
+
+    Another trap helps more than another evening:
+      Odds with one more trap: 99.99%
+      Odds with one more evening: 99.99%
+      The difference is too small to show.
+
+    """
+  with_tool(() => { expect output_of(arguments) == expected })
+}
+
+test "a winner is explained when both odds print as <0.01%" with scenarios {
+  arguments = "--bold 2 --bold-enters 0.1 --shy 0 --shy-enters 0 --traps 1 --places 2 --evenings 1"
+  ending = """
+    Another evening helps more than another trap:
+      Odds with one more trap: <0.01%
+      Odds with one more evening: <0.01%
+      The difference is too small to show.
+
+    """
+  with_tool(() => { expect output_of(arguments).ends_with(ending) })
+}
+
+test "a winner by cats is explained if they print alike, but not in the fractions" with scenarios {
+  arguments = "--bold 3 --bold-enters 0.01 --shy 0 --shy-enters 0 --traps 1 --places 1 --evenings 0"
+  ending = """
+    Neither another trap nor another evening brings the goal within reach:
+      Odds with one more trap: 0.00%
+      Odds with one more evening: 0.00%
+
+    Another evening catches more cats than another trap:
+      Cats caught as planned: 0.00
+      Cats caught with one more trap: 0.00
+      Cats caught with one more evening: 0.00
+      The difference is too small to show.
+
+    As exact fractions:
+      Odds of reaching the goal: 0
+      Expected unused appointments: 0
+      Odds with one more trap: 0
+      Odds with one more evening: 0
+      Cats caught as planned: 0
+      Cats caught with one more trap: 0
+      Cats caught with one more evening: 299970001/1000000000000
+
+    """
+  with_tool(() => { expect output_of("{arguments} --exact").ends_with(ending) })
+}
+
+test "a tie in the odds gets no such line" with scenarios {
+  keen = "--bold 2 --bold-enters 100 --bold-reenters 0 --shy 0 --shy-enters 0 --traps 1"
+  ending = """
+    Another trap and another evening help equally:
+      Odds with one more trap: 100.00%
+      Odds with one more evening: 100.00%
+
+    """
+  with_tool(() => {
+    expect output_of("{keen} --places 2 --evenings 1").ends_with(ending)
+  })
+}
+
 test "a capture changes nothing unless the user says so" with scenarios {
   colony = "--bold 2 --bold-enters 70 --shy 2 --shy-enters 20 --traps 1 --places 1 --max-evenings 6"
   with_tool(() => {

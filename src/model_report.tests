@@ -73,9 +73,11 @@ pub fn Question.report(self) -> List<Text> {
     "Odds with one more evening: {odds(with_evening)}",
   ])
 
+  explain_winner(edit lines)
   if is_out_of_reach {
     lines.extend(["", catch_verdict(planned, with_trap, with_evening)])
     lines.extend(catches.map(((label, totals)) => "{label}: {average(totals.caught, totals)}"))
+    explain_winner(edit lines)
   }
 
   if @is_exact {
@@ -168,6 +170,15 @@ fn catch_verdict(planned: Totals, with_trap: Totals, with_evening: Totals) -> Te
 
 fn catches_more(first: Totals, second: Totals) -> Bool {
   first.caught.mul(second.denominator).compare(second.caught.mul(first.denominator)) > 0
+}
+
+// Reads the last block as a user would: does it name a winner, and end with the same figure twice?
+fn explain_winner(edit lines: List<Text>) {
+  blank = lines.find_last_where(line => line.is_empty()) else panic("there's a block before it")
+  figures = lines.last_items(2).map(line => copy line.cut(':').1 else "")
+  if lines[blank + 1].contains(" than ") and figures[0] == figures[1] {
+    lines.push("The difference is too small to show.")
+  }
 }
 
 fn typed(hundredths: Int) -> Text {

@@ -80,11 +80,13 @@ fn expectations(outlook: Outlook) -> Text {
 }
 
 fn odds_comparison(heading: Str, advice: Advice) -> Text {
+  with_trap = advice.with_trap.percent_text()
+  with_evening = advice.with_evening.percent_text()
   """
     {heading}
-      Odds with one more trap: {advice.with_trap.percent_text()}
-      Odds with one more evening: {advice.with_evening.percent_text()}
-
+      Odds with one more trap: {with_trap}
+      Odds with one more evening: {with_evening}
+    {hidden_lead(advice.verdict, with_trap, with_evening)}
     """
 }
 
@@ -98,12 +100,14 @@ table odds_heading(verdict: Verdict) -> Str {
 const out_of_reach = "Neither another trap nor another evening brings the goal within reach:"
 
 fn catch_comparison(planned: Outlook, catches: Advice) -> Text {
+  with_trap = catches.with_trap.decimal_text()
+  with_evening = catches.with_evening.decimal_text()
   """
     {catch_heading(catches.verdict)}
       Cats caught as planned: {planned.caught.decimal_text()}
-      Cats caught with one more trap: {catches.with_trap.decimal_text()}
-      Cats caught with one more evening: {catches.with_evening.decimal_text()}
-
+      Cats caught with one more trap: {with_trap}
+      Cats caught with one more evening: {with_evening}
+    {hidden_lead(catches.verdict, with_trap, with_evening)}
     """
 }
 
@@ -112,6 +116,16 @@ table catch_heading(verdict: Verdict) -> Str {
   :evening => "Another evening catches more cats than another trap:"
   :equal   => "Another trap and another evening add equally to the catch:"
   :neither => "Neither another trap nor another evening catches more cats:"
+}
+
+// Returns a line for a winner whose figure prints like the loser's, and otherwise nothing.
+fn hidden_lead(verdict: Verdict, with_trap: Str, with_evening: Str) -> Str {
+  has_winner = verdict is :trap | :evening
+  if has_winner and with_trap == with_evening {
+    "  The difference is too small to show.\n"
+  } else {
+    ""
+  }
 }
 
 fn exact_figures(plan: Plan) -> Text {
