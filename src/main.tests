@@ -1,4 +1,5 @@
 // These tests run the real main on a simulated machine.
+import big
 import server/scenarios { CommandResult, run_command }
 import ./model_report { Question }
 
@@ -477,6 +478,98 @@ test "the largest numbers of traps and places" with scenarios {
     output = output_of("{colony} --traps {most} --places {most}")
     expect output.contains("Expected unused appointments: 13835058055282163709.75")
     expect output.contains("Odds with one more trap: 75.00%")
+  })
+}
+
+test "exactly 200 cats and a limit of exactly 365 evenings are accepted" with scenarios {
+  arguments = "--bold 150 --bold-neutered 148 --bold-enters 80 --bold-reenters 0 --shy 50 "
+    + "--shy-neutered 50 --shy-enters 0 --traps 2 --places 2 --max-evenings 365"
+  expected = """
+    Kind  Cats  Neutered  Enters a trap  After a capture
+    Bold   150       148            80%               0%
+    Shy     50        50             0%               0%
+
+    Each evening: 2 traps and 2 veterinary places.
+    Goal: catch 2 of 2 unneutered cats.
+
+    Evenings  Odds of goal  Cats caught  Places booked  Places unused
+           1        64.00%         1.60           2.00           0.40
+           2        92.16%         1.92           2.72           0.80
+
+    Suggested: 2 evenings, the fewest with a chance of at least 90%.
+
+    With 2 evenings:
+      Odds of reaching the goal: 92.16%
+      Expected unused appointments: 0.80
+
+    Another evening helps more than another trap:
+      Odds with one more trap: 92.16%
+      Odds with one more evening: 98.40%
+
+    """
+  with_tool(() => { expect output_of(arguments) == expected })
+}
+
+test "exactly 365 evenings are accepted, and the extra one is the 366th" with scenarios {
+  colony = "--bold 1 --bold-enters 50 --shy 0 --shy-enters 0 --traps 1 --places 1"
+  with_tool(() => {
+    output = output_of("{colony} --evenings 365 --exact")
+    expect rows_in(output)?.size == 365
+    expect output.ends_with("/{big.Nat.from_u64(2).pow(366)}\n")
+  })
+}
+
+const too_many_cats = "--bold and --shy add up to more than the limit of 200 cats"
+const too_long_a_limit = "--max-evenings is more than the limit of 365"
+const too_many_evenings = "--evenings is more than the limit of 365"
+
+fn expect_refusal(arguments: Str, message: Str) {
+  expect run_command("--bold-enters 80 --shy-enters 0 --traps 2 --places 2 {arguments}")
+    == CommandResult { exit_code: 2, stderr: "lastcats: {message} (see --help)\n" }
+}
+
+test "one cat or one evening too many is refused" with scenarios {
+  with_tool(() => {
+    expect_refusal(
+      "--bold 150 --bold-neutered 148 --bold-reenters 0 --shy 51 --shy-neutered 51",
+      too_many_cats,
+    )
+    expect_refusal("--bold 201 --shy 0", too_many_cats)
+    expect_refusal("--bold 0 --shy 201", too_many_cats)
+    expect_refusal("--bold 2 --shy 0 --max-evenings 366", too_long_a_limit)
+    expect_refusal("--bold 2 --shy 0 --max-evenings 366 --evenings 1", too_long_a_limit)
+    expect_refusal("--bold 2 --shy 0 --evenings 366", too_many_evenings)
+  })
+}
+
+test "a refusal names every option at fault and its limit, however large they are" with scenarios {
+  huge = each("1000", "{Int.max_value()}", "18446744073709551617", "9".repeat(6000))
+  with_tool(() => {
+    expect_refusal("--bold {huge} --shy {huge}", too_many_cats)
+    expect_refusal("--bold {huge} --bold-neutered {huge} --shy 0", too_many_cats)
+    expect_refusal("--bold 0 --shy {huge} --shy-neutered {huge} --goal {huge}", too_many_cats)
+    expect_refusal("--bold 2 --shy 0 --max-evenings {huge}", too_long_a_limit)
+    expect_refusal("--bold 2 --shy 0 --evenings {huge}", too_many_evenings)
+    expect_refusal(
+      "--bold {huge} --shy 0 --max-evenings {huge} --evenings {huge}",
+      "{too_many_cats}; {too_long_a_limit}; {too_many_evenings}",
+    )
+  })
+}
+
+test "a negative number can't bring a colony under the limit" with scenarios {
+  with_tool(() => {
+    expect_refusal("--bold 300 --shy -100", "--shy must be at least 0, and not too large")
+  })
+}
+
+test "each count is refused by name if it's negative or isn't a number" with scenarios {
+  option = each("bold", "bold-neutered", "shy", "shy-neutered", "goal", "max-evenings", "evenings")
+  with_tool(() => {
+    // The last value of an option is the one that's used.
+    arguments = "--bold 2 --shy 1 --{option}"
+    expect_refusal("{arguments} -1", "--{option} must be at least 0, and not too large")
+    expect_refusal("{arguments} 1.5", "--{option} has to be an integer")
   })
 }
 

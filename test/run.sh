@@ -8,6 +8,8 @@ expect_text() {
 
 "$PROGRAM" --help > out
 expect_text "usage: lastcats"
+expect_text "at most 200"
+expect_text "(0 to 365)"
 
 code=0
 "$PROGRAM" --bold many --bold-enters 60 --shy 1 --shy-enters 20 --traps 1 --places 1 \
@@ -21,3 +23,20 @@ expect_text "--bold has to be an integer"
   --shy 20 --shy-neutered 10 --shy-enters 20 --shy-reenters 5 --traps 100 --places 40 > out
 expect_text "Suggested: 21 evenings"
 expect_text "Odds of reaching the goal: 91.15%"
+
+# Both limits at once, for a colony that's quick to work out. The odds are (1 - 0.99^365)^2.
+"$PROGRAM" --bold 150 --bold-neutered 148 --bold-enters 1 --bold-reenters 0 \
+  --shy 50 --shy-neutered 50 --shy-enters 0 --traps 2 --places 2 \
+  --max-evenings 365 --evenings 365 > out
+expect_text "With 365 evenings:"
+expect_text "Odds of reaching the goal: 94.96%"
+
+# Numbers that are nearly as long as an argument can be.
+huge=$(printf '1%0100000d' 0)
+code=0
+"$PROGRAM" --bold "$huge" --bold-enters 60 --shy "$huge" --shy-enters 20 --traps 1 --places 1 \
+  --evenings "$huge" > report 2> out || code=$?
+[ "$code" = 2 ]
+[ ! -s report ]
+expect_text "--bold and --shy add up to more than the limit of 200 cats"
+expect_text "--evenings is more than the limit of 365"

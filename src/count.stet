@@ -1,0 +1,43 @@
+// A number of cats or evenings as the user types it. It may have any number of digits, so that even
+// one that's too large for an Int can be refused in the same words as any other over a limit.
+import big { Integer }
+import system
+
+pub data Count { number: Integer }
+
+pub Count is Shown {
+  fn text(self) -> Text { @number.decimal() }
+}
+
+pub Count is FromText {
+  misfit = "has to be an integer"
+
+  fn read(text: Str) -> Count? {
+    Count { number: try Integer.parse_decimal(text, system.no_limit) }
+  }
+}
+
+pub fn count(number: Size) -> Count { Count { number: Integer.from_int(number) } }
+
+pub spec fn Count.value(self) -> Int { @number.value() }
+
+pub fn Count.is_negative(self) -> Bool { @number.negative }
+
+pub fn Count.plus(self, other: Count) -> Count { Count { number: @number.add(other.number) } }
+
+// For a count that's already known to be within a limit.
+pub fn Count.size(self) -> Size {
+  proved require 0 <= @value() <= Size.largest()
+  claim result == @value()
+
+  @up_to(Size.largest()) else panic("the count is within a limit")
+}
+
+// Returns the count as an ordinary number, or none if it isn't from 0 to the limit.
+pub fn Count.up_to(self, limit: Size) -> Size? {
+  claim (result is not none) == (0 <= @value() <= limit)
+  claim if result is some(size) { size == @value() }
+
+  size = try Size.of(try @number.to_int())
+  if size <= limit { size } else { none }
+}
