@@ -28,13 +28,11 @@
 - A newly neutered cat is back by the next trapping evening, which needn't be the next day.
 - An addition "helps" if it raises the exact odds of the goal, by any amount. A goal that's already
   certain gets "Neither another trap nor another evening helps".
-- Only if the odds with each addition are exactly zero does the report say that neither brings the
-  goal within reach. It then compares the exact expected catches, and `--exact` ends with them.
-- If a heading names a winner, by odds or by cats, and the trap's figure and the evening's print
-  alike, that block ends with "The difference is too small to show." A tie or a "Neither" never does.
-- A size beyond the limits is refused at once, with exit code 2, however many digits it has. The
-  message names every option that's over a limit, and gives the limit. For the colony, that's both
-  `--bold` and `--shy`. This comes before a complaint about the neutered cats or the goal.
+- A tie or a "Neither" never gets "The difference is too small to show", and nor do the fractions
+  of `--exact`. Two odds of <0.01% print alike, but <0.01% and 0.00% don't.
+- A refusal for size names every option that's over a limit, however many digits it has. For the
+  colony, that's both `--bold` and `--shy`. It comes before a complaint that the neutered cats or the
+  goal are too many, but after one about a value that's negative or can't be read.
 - A goal or a chance of 0 is already met, so the suggestion is 0 evenings. A colony with no
   unneutered cats has a goal of 0.
 - `--evenings` may be above `--max-evenings`, which only limits the suggestion. The extra evening in

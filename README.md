@@ -42,15 +42,15 @@ caught. The 4 shy cats go from 30% to 5%. It prints:
 
 | Option | Meaning | If it's left out |
 |-|-|-|
-| `--bold`, `--shy` | Cats of that kind, including the neutered ones | required |
+| `--bold`, `--shy` | Cats of that kind, including the neutered ones. At most 200 together | required |
 | `--bold-neutered`, `--shy-neutered` | How many of them are already neutered | 0 |
 | `--bold-enters`, `--shy-enters` | Chance that an unneutered cat tries a trap on an evening | required |
 | `--bold-reenters`, `--shy-reenters` | The same for a cat that has been caught and neutered | no change |
 | `--traps`, `--places` | Traps and veterinary places for each evening | required |
 | `--goal` | Unneutered cats to catch | all of them |
 | `--chance` | Wanted chance of reaching the goal | 90 |
-| `--max-evenings` | Most evenings to suggest | 30 |
-| `--evenings` | Evenings to give the odds and the comparison for | the suggestion, or else the limit |
+| `--max-evenings` | Most evenings to suggest, up to 365 | 30 |
+| `--evenings` | Evenings to give the odds and the comparison for, up to 365 | the suggestion, or else the limit |
 | `--exact` | Also print the results as fractions, which can be very long | |
 
 Chances are percentages with up to two decimals, such as `60` or `2.5%`.
@@ -67,13 +67,33 @@ The cats and places in the table are averages of the totals so far, rounded to t
 Odds are rounded down, so 100.00% means certain, and tiny odds are shown as <0.01%. The suggestion
 and the comparison use the exact odds, which are only as good as the chances that you enter.
 
-There's no limit on the colony's size, but time and memory grow steeply. With half the cats
-unneutered, 6 traps, 4 places and 30 evenings, 40 cats take 0.2 seconds, 100 take 4 seconds, 200 take
-a minute and 320 take 12 minutes. Chances with decimals can take over twice as long, and more traps
-and places take longer too.
+## Another trap or another evening
+The one that gives the higher exact odds of the goal helps more. If the odds with each are exactly
+zero, and not merely <0.01%, the report compares the unneutered cats that you can expect to catch:
 
-There's no limit on the evenings either. Memory grows in proportion to them, and time with their
-square: for the colony above, 1,000 evenings take 0.2 seconds and 10,000 take 15 seconds.
+    Neither another trap nor another evening brings the goal within reach:
+      Odds with one more trap: 0.00%
+      Odds with one more evening: 0.00%
+
+    Another evening catches more cats than another trap:
+      Cats caught as planned: 5.98
+      Cats caught with one more trap: 6.00
+      Cats caught with one more evening: 7.91
+
+The second heading goes by the exact catches, and `--exact` then ends with those too. If a winner's
+figure prints like the loser's, by odds or by cats, its block ends with "The difference is too small
+to show."
+
+## Limits
+A colony can have at most 200 cats, counting both kinds, neutered or not. `--evenings` and
+`--max-evenings` can be at most 365, though the comparison's extra evening may be the 366th. Anything
+larger is refused at once, with exit code 2 and a message that names the options and the limit. Traps
+and places can be as many as 9,223,372,036,854,775,807, the largest number that's read for them.
+
+**Runs near the limits can still be very slow.** With half the cats unneutered, 6 traps, 4 places and
+30 evenings, 40 cats take 0.2 seconds, 100 take a few seconds and 200 take about a minute. With 365
+evenings, 40 cats take 4 seconds and 100 take over two minutes, and 200 take far longer. Chances with
+decimals can take over twice as long, and more traps and places take longer too.
 
 ## How it's checked
 **Proved,** for runs that finish:
@@ -90,6 +110,13 @@ square: for the colony above, 1,000 evenings take 0.2 seconds and 10,000 take 15
 - The verdict agrees with three odds: the plan's, the plan's with one more trap, and the plan's with
   one more evening. (At the largest number of traps that can be typed, which is more than there can
   be cats, no trap is added.)
+- The catches are compared just when the odds with one more trap and with one more evening are both
+  exactly zero. The plan's own odds are then zero too, so no addition that helps is hidden. Given the
+  odds of each catch on one evening, the three catches are exact, and their verdict agrees with them.
+- No plan is worked out for more than 200 cats, or with `--evenings` or `--max-evenings` above 365.
+  Options that have been read are refused only if they're beyond those limits, or have more neutered
+  cats than cats, or a goal above the unneutered ones. Otherwise the plan gets their numbers of cats
+  and evenings unchanged.
 - The odds never fall as evenings are added.
 - Odds that are written as a percentage are rounded down to a hundredth, or are <0.01% if they're
   that small but not zero. Averages are rounded to the nearest hundredth.
@@ -105,9 +132,12 @@ didn't, the command would stop without a report. Two more rules are proved from 
   of a model that follows each cat, for up to five cats, and of one that keeps a tally, for
   generated colonies of up to 14 and a fixed one of 20. Whole forecasts are also compared with a
   simulation of 18 cats and a formula for 100.
-- Reading and refusing the options, their defaults, the report's words for the suggestion and the
-  verdict, which figure goes where, how far the table runs, and the lowest terms that `--exact`
+- Reading the options, their defaults, and a refusal's message and exit code, with numbers of up to
+  100,001 digits.
+- The report's words for the suggestion and the verdicts, when it says that a difference is too small
+  to show, which figure goes where, how far the table runs, and the lowest terms that `--exact`
   prints. For generated options with up to five cats, every line has to match a report that's
   written from the cat-by-cat model.
-- That memory grows no faster than the evenings, for up to 1,000 of them.
+- That memory grows no faster than the evenings, for up to 1,000 of them, which is more than the
+  command accepts.
 - That a run finishes without a panic.
