@@ -1,8 +1,7 @@
 # Notes
 
 ## Open questions about the spec
-- **Does "no limit" on traps and places cover numbers above 9,223,372,036,854,775,807?** It's taken
-  to mean that none is added. Those have always been refused as out of range, and still are.
+None.
 
 ## Rules that must always hold
 1. A cat occupies at most one trap in an evening, and a trap holds at most one cat.
@@ -16,7 +15,12 @@
 7. The odds are between 0 and 1, and never fall as evenings are added.
 8. The expected catches are exact before they're rounded.
 9. Nothing within the limits is refused for its size, and nothing beyond them is worked out. They
-   are 200 cats in all, and 365 for `--evenings` and `--max-evenings`.
+   are 200 cats in all, 365 for `--evenings` and `--max-evenings`, 100 plans in a search, and
+   9,223,372,036,854,775,807 for traps and for places.
+10. No qualifying plan in the ranges costs less than the chosen one, and a plan that falls short is
+    chosen only if all do.
+11. Every plan in the ranges is listed once, with the figures that a run of that plan alone gives.
+12. Costs are exact before they're rounded.
 
 ## Other rules
 - Places are booked for each evening, the same number every time. An unused one doesn't carry over.
@@ -31,8 +35,9 @@
 - A tie or a "Neither" never gets "The difference is too small to show", and nor do the fractions
   of `--exact`. Two odds of <0.01% print alike, but <0.01% and 0.00% don't.
 - A refusal for size names every option that's over a limit, however many digits it has. For the
-  colony, that's both `--bold` and `--shy`. It comes before a complaint that the neutered cats or the
-  goal are too many, but after one about a value that's negative or can't be read.
+  colony, that's both `--bold` and `--shy`, and for a search, both `--traps` and `--places`. It comes
+  before a complaint that the neutered cats or the goal are too many, but after one about a value
+  that's too low or can't be read, or a range that runs backward.
 - A goal or a chance of 0 is already met, so the suggestion is 0 evenings. A colony with no
   unneutered cats has a goal of 0.
 - `--evenings` may be above `--max-evenings`, which only limits the suggestion. The extra evening in
@@ -43,3 +48,11 @@
   cats. Options that make no sense are refused with exit code 2. A chance that's out of reach isn't
   an error.
 - A kind's `--…-enters` is needed even if there are no cats of that kind.
+- A range such as `3-3`, or a cost of 0, starts a search too, even though there's only one plan.
+- A range that runs backward, lacks an end or starts below 1 is refused by its option's name, and so
+  is a cost that breaks the rules.
+- A cost's decimals are counted as they're typed, so `1.500` is refused, since in Turkey that's how
+  1500 is written. A cost has no exponent.
+- A search's table with no plans is left out, with its heading. Its tables and costs have no
+  thousands separators, but the line that names the chosen plan has them, as "Each evening:" does.
+- A search takes about as long as running its plans one by one, or less.
