@@ -6,7 +6,7 @@ import ./count { Count, count }
 import ./evening { Habits, Readiness }
 import ./forecast { Effort }
 import ./percent { Percent }
-import ./plan { Plan, Request }
+import ./plan { Draft, Plan, Request }
 import ./report
 import ./traps { AtLeastOne, Resources }
 
@@ -14,7 +14,7 @@ const most_cats = 200
 const most_evenings = 365
 
 // Nothing beyond the limits is worked out.
-claim before Plan.new(request) {
+claim before Draft.new(request) {
   request.effort.colony.bold.cats + request.effort.colony.shy.cats <= 200
     and request.max_evenings <= 365
     and (request.evenings else 0) <= 365
@@ -147,6 +147,6 @@ spec fn Options.has_numbers_of(self, request: Request) -> Bool {
 fn main() -> u8 {
   options = cli.read<Options>("lastcats") catch e { return cli.report(e) }
   request = options.request() catch e { return cli.report(e) }
-  Console.print(report.text(request, Plan(request), options.exact).trim_end())
+  Console.print(report.text(request, Plan(Draft(request)), options.exact).trim_end())
   0
 }

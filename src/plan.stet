@@ -21,7 +21,10 @@ pub data Plan {
   catch_advice: Advice?,  // By the cats caught, if neither addition gives the goal any chance.
 }
 
-pub fn Plan.new(request: Request) -> Plan {
+pub fn Plan.new(take draft: Draft) -> Plan {
+  proved require draft.is_ready()
+  spec request = (old draft).request
+  claim result.outlook == (old draft).latest
   claim is_table(result.rows, request.effort)
   claim result.rows.size > max(result.outlook.evenings, result.suggested else request.max_evenings)
   claim is_fewest(result.suggested, request, request.max_evenings)
@@ -64,20 +67,14 @@ pub fn Plan.new(request: Request) -> Plan {
   claim result.advice.with_trap.is_at_most_one() and result.advice.with_evening.is_at_most_one()
   claim not result.outlook.odds.is_above(result.advice.with_evening)
 
-  var search = Search(request)
-  while search.latest.evenings < search.planned() {
-    invariant search.request == request and search.latest.evenings <= search.planned()
-
-    search.add_evening()
-  }
-
-  outlook = search.latest
-  search.add_evening()
+  effort = draft.request.effort
+  outlook = draft.latest
+  draft.add_evening()
   proof exact.later_odds_are_no_lower(
-    request.effort, outlook.evenings, outlook.odds, search.latest.evenings, search.latest.odds,
+    effort, outlook.evenings, outlook.odds, draft.latest.evenings, draft.latest.odds,
   )
-  with_evening = search.latest
-  with_trap = outlook_with_another_trap(request.effort, outlook.evenings)
+  with_evening = draft.latest
+  with_trap = outlook_with_another_trap(effort, outlook.evenings)
   advice = Advice(outlook.odds, with_trap.odds, with_evening.odds)
   catch_advice: Advice? = if with_trap.odds.is_zero() and with_evening.odds.is_zero() {
     Advice(outlook.caught, with_trap.caught, with_evening.caught)
@@ -86,11 +83,11 @@ pub fn Plan.new(request: Request) -> Plan {
   }
 
   // The neighbors may have asked about fewer evenings than it takes.
-  while search.suggested is none and search.latest.evenings < request.max_evenings {
-    search.add_evening()
+  while draft.suggested is none and draft.latest.evenings < draft.request.max_evenings {
+    draft.add_evening()
   }
 
-  Plan { rows: search.rows, suggested: search.suggested, outlook, advice, catch_advice }
+  Plan { rows: draft.rows, suggested: draft.suggested, outlook, advice, catch_advice }
 }
 
 fn outlook_with_another_trap(effort: Effort, evenings: Size) -> Outlook {
@@ -131,11 +128,12 @@ spec fn is_enough(evenings: Int, request: Request) -> Bool {
     >= request.chance.hundredths * ways(request.effort).power(evenings)
 }
 
-// Goes through the evenings in turn, looking for the first that reaches the chance.
-type Search {
-  request: Request,
+// A plan that's being worked out. It goes through the evenings in turn, looking for the first that
+// reaches the chance.
+pub type Draft {
+  pub readonly request: Request,
   forecast: Forecast,
-  latest: Outlook,
+  pub readonly latest: Outlook,
   rows: List<Row>,
   suggested: Size?,
 }
@@ -144,22 +142,35 @@ type Search {
   claim is_table(@rows, @request.effort) and @rows.size == @latest.evenings + 1
   claim is_fewest(@suggested, @request, min(@latest.evenings, @request.max_evenings))
 
-fn Search.new(request: Request) -> Search {
+// Goes as far as the plan's own evenings, which is enough to compare it with other plans.
+pub fn Draft.new(request: Request) -> Draft {
+  claim result.request == request and result.is_ready()
+
   forecast = Forecast(request.effort)
   latest = forecast.outlook()
-  Search {
+  var draft = Draft {
     request,
     forecast,
     latest,
     rows: [Row(latest)],
     suggested: if latest.odds.reaches(request.chance) { 0 } else { none },
   }
+
+  while draft.latest.evenings < draft.planned() {
+    invariant draft.request == request and draft.latest.evenings <= draft.planned()
+
+    draft.add_evening()
+  }
+
+  draft
 }
 
-// The evenings to plan for, going by what's been found so far.
-fn Search.planned(self) -> Size { @request.evenings else @suggested else @request.max_evenings }
+pub spec fn Draft.is_ready(self) -> Bool { @latest.evenings == @planned() }
 
-fn Search.add_evening(edit self) {
+// The evenings to plan for, going by what's been found so far.
+fn Draft.planned(self) -> Size { @request.evenings else @suggested else @request.max_evenings }
+
+fn Draft.add_evening(edit self) {
   claim @request == old @request and @latest.evenings == old @latest.evenings + 1
 
   @forecast.add_evening()

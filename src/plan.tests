@@ -15,7 +15,8 @@ const coin_toss = Effort {
 }
 
 fn plan_for(hundredths: Hundredths, max_evenings: Size, evenings: Size?) -> (Size?, Int) {
-  plan = Plan(Request { effort: coin_toss, chance: Percent { hundredths }, max_evenings, evenings })
+  request = Request { effort: coin_toss, chance: Percent { hundredths }, max_evenings, evenings }
+  plan = Plan(Draft(request))
   (plan.suggested, plan.outlook.evenings)
 }
 
@@ -44,7 +45,8 @@ test "the suggestion is the first that's enough in the model" (
     totals.done.mul(wanted.denominator).compare(wanted.numerator.mul(totals.denominator)) >= 0
   })
 
-  plan = Plan(Request { effort: sample.effort(), chance, max_evenings, evenings: none })
+  request = Request { effort: sample.effort(), chance, max_evenings, evenings: none }
+  plan = Plan(Draft(request))
   expect plan.suggested == expected
 }
 
@@ -55,7 +57,8 @@ fn model_odds(sample: Sample, traps: Int, evenings: Int) -> Text {
 
 test "another trap and another evening have the model's odds" (sample: Sample, evenings: Spare) {
   chance = Percent { hundredths: 9000 }
-  advice = Plan(Request { effort: sample.effort(), chance, max_evenings: 3, evenings }).advice
+  request = Request { effort: sample.effort(), chance, max_evenings: 3, evenings }
+  advice = Plan(Draft(request)).advice
   expect advice.with_trap.exact_text() == model_odds(sample, sample.traps + 1, evenings)
   expect advice.with_evening.exact_text() == model_odds(sample, sample.traps, evenings + 1)
 }
@@ -71,7 +74,7 @@ test "looking through 1,000 evenings for a chance that's out of reach takes litt
   chance = Percent { hundredths: 10_000 }
   request = Request { effort, chance, max_evenings: 1000, evenings: none }
   limits = tasks.Limits { memory: 4 << 20 }
-  expect tasks.isolated(limits: limits, () => Plan(request).suggested) is none
+  expect tasks.isolated(limits: limits, () => Plan(Draft(request)).suggested) is none
 }
 
 // The options that can make a plan long.
@@ -93,6 +96,6 @@ test "a plan and its report take no more than a fixed amount of memory for each 
 
   // The test fails if this goes over its limit.
   limits = tasks.Limits { memory: many * 4096 }
-  text = tasks.isolated(limits: limits, () => report.text(request, Plan(request), is_exact))
+  text = tasks.isolated(limits: limits, () => report.text(request, Plan(Draft(request)), is_exact))
   expect length is :by_limit or text.contains("With {many} evenings:")
 }
