@@ -52,10 +52,10 @@ fn factorial(n: Int) -> Int {
 }
 
 // Weights over one denominator: of reaching the goal, and of the average counts.
-pub data Totals { denominator: Nat, done: Nat, caught: Nat, booked: Nat, unused: Nat }
+pub data Totals { denominator: Nat, done: Nat, caught: Nat, booked: Nat, unused: Nat, held: Nat }
 
 // One way that the effort may have gone so far.
-data Story { cats: List<Cat>, caught: Int = 0, booked: Int = 0, unused: Int = 0 }
+data Story { cats: List<Cat>, caught: Int = 0, booked: Int = 0, unused: Int = 0, held: Int = 0 }
 
 pub fn follow(cats: [Cat], traps: Int, places: Int, goal: Int, evenings: Int) -> Totals {
   history(cats, traps, places, goal, evenings)[evenings]
@@ -83,6 +83,7 @@ pub fn history(cats: [Cat], traps: Int, places: Int, goal: Int, evenings: Int) -
           caught: story.caught + caught,
           booked: story.booked + places,
           unused: story.unused + places - caught,
+          held: story.held + 1,
         }
 
         edit total = next.get_or_insert(longer, Nat.zero())
@@ -104,6 +105,7 @@ fn totals_of(stories: Map<Story, Nat>, goal: Int) -> Totals {
     caught: add_up(stories, story => story.caught),
     booked: add_up(stories, story => story.booked),
     unused: add_up(stories, story => story.unused),
+    held: add_up(stories, story => story.held),
   }
 }
 
