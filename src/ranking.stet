@@ -1,0 +1,61 @@
+// Puts the plans of a search in order, by their exact figures.
+import ./forecast { Outlook }
+import ./fraction { Fraction }
+import ./traps { Resources }
+
+// One of the plans that a search compares.
+pub data Candidate {
+  resources: Resources,
+  outlook: Outlook,
+  qualifies: Bool,  // True if its odds reach the chance that the neighbors want.
+  cost: Fraction,
+}
+
+// The order that the owner asked for.
+pub spec fn Candidate.outranks(self, other: Candidate) -> Bool {
+  if @qualifies != other.qualifies { return @qualifies }
+  if not @qualifies {
+    if @outlook.odds.is_above(other.outlook.odds) { return true }
+    if other.outlook.odds.is_above(@outlook.odds) { return false }
+    if @outlook.caught.is_above(other.outlook.caught) { return true }
+    if other.outlook.caught.is_above(@outlook.caught) { return false }
+  }
+
+  if other.cost.is_above(@cost) { return true }
+  if @cost.is_above(other.cost) { return false }
+  @resources.traps < other.resources.traps
+    or (@resources.traps == other.resources.traps and @resources.places < other.resources.places)
+}
+
+pub spec fn is_ranked(candidates: [Candidate]) -> Bool {
+  candidates.sorted((first, second) => first.outranks(second))
+}
+
+// Puts the candidate in its place, and returns that place.
+pub fn insert(edit ranked: List<Candidate>, take candidate: Candidate) -> Int {
+  proved require is_ranked(ranked)
+  claim is_ranked(ranked)
+  claim 0 <= result <= (old ranked).size
+  claim ranked == (old ranked)[..result] + [candidate] + (old ranked)[result..]
+
+  place = ranked.partition_point(other => other.goes_before(candidate))
+  ranked.insert(place, candidate)
+  place
+}
+
+fn Candidate.goes_before(self, other: Candidate) -> Bool {
+  claim result == @outranks(other)
+
+  if @qualifies != other.qualifies { return @qualifies }
+
+  // Exact figures can be very long, so each is only compared if those before it tie.
+  var lead = 0
+  if not @qualifies {
+    lead = @outlook.odds.compare(other.outlook.odds)
+    if lead == 0 { lead = @outlook.caught.compare(other.outlook.caught) }
+  }
+
+  if lead == 0 { lead = other.cost.compare(@cost) }
+  if lead != 0 { return lead > 0 }
+  (@resources.traps, @resources.places) < (other.resources.traps, other.resources.places)
+}
