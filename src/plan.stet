@@ -123,6 +123,14 @@ spec fn is_fewest(suggested: Size?, request: Request, limit: Int) -> Bool {
   }
 }
 
+// True if these are the evenings that were asked for, or else the suggestion, or else the limit.
+pub spec fn Request.plans_for(self, evenings: Int) -> Bool {
+  if @evenings is some(asked) { return evenings == asked }
+  0 <= evenings <= @max_evenings
+    and (evenings == @max_evenings or is_enough(evenings, self))
+    and every fewer in 0..evenings { not is_enough(fewer, self) }
+}
+
 spec fn is_enough(evenings: Int, request: Request) -> Bool {
   expected(:odds, request.effort, request.effort.colony, evenings) * 10_000
     >= request.chance.hundredths * ways(request.effort).power(evenings)
@@ -145,6 +153,7 @@ pub type Draft {
 // Goes as far as the plan's own evenings, which is enough to compare it with other plans.
 pub fn Draft.new(request: Request) -> Draft {
   claim result.request == request and result.is_ready()
+  claim request.plans_for(result.latest.evenings)
 
   forecast = Forecast(request.effort)
   latest = forecast.outlook()
