@@ -2,12 +2,15 @@
 import cli
 import system
 import ./colony { Colony, Group }
+import ./cost { Price, Prices, free }
 import ./count { Count, count }
 import ./evening { Habits, Readiness }
 import ./forecast { Effort }
 import ./percent { Percent }
 import ./plan { Draft, Plan, Request }
 import ./report
+import ./search { Choices, Range, Search }
+import ./search_report
 import ./traps { AtLeastOne, Resources }
 
 const most_cats = 200
@@ -36,6 +39,9 @@ data Options {
   chance: Percent = Percent { hundredths: 9000 },  // wanted chance of reaching the goal
   max_evenings: Count = count(30),  // most evenings to suggest (0 to 365)
   evenings: Count?,  // evenings to give the odds for (the suggestion by default) (0 to 365)
+  trap_cost: Price?,  // paid once for each trap (0 to 1000000, 0 by default)
+  evening_cost: Price?,  // paid for each evening that's held (0 to 1000000, 0 by default)
+  unused_cost: Price?,  // paid for each unused place (0 to 1000000, 0 by default)
   exact: Bool,  // also print the results as exact fractions
 }
   where not bold.is_negative(), "--bold must be at least 0, and not too large",
@@ -59,6 +65,9 @@ Options is cli.Cli {
   shy_enters as "--shy-enters PERCENT"
   shy_reenters as "--shy-reenters PERCENT"
   chance as "--chance PERCENT"
+  trap_cost as "--trap-cost AMOUNT"
+  evening_cost as "--evening-cost AMOUNT"
+  unused_cost as "--unused-cost AMOUNT"
 }
 
 // Fails if the options are beyond the limits, or contradict each other.
@@ -97,6 +106,21 @@ fn Options.request(self) -> Request {
     chance: @chance,
     max_evenings: @max_evenings.size(),
     evenings: @evenings.map(evenings => evenings.size()),
+  }
+}
+
+// Returns none if no search was asked for.
+fn Options.choices(self) -> Choices? {
+  if @trap_cost is none and @evening_cost is none and @unused_cost is none { return none }
+
+  Choices {
+    traps: Range { low: @traps, high: @traps },
+    places: Range { low: @places, high: @places },
+    prices: Prices {
+      trap: @trap_cost else free,
+      evening: @evening_cost else free,
+      unused: @unused_cost else free,
+    },
   }
 }
 
@@ -147,6 +171,12 @@ spec fn Options.has_numbers_of(self, request: Request) -> Bool {
 fn main() -> u8 {
   options = cli.read<Options>("lastcats") catch e { return cli.report(e) }
   request = options.request() catch e { return cli.report(e) }
-  Console.print(report.text(request, Plan(Draft(request)), options.exact).trim_end())
+  text = if options.choices() is some(choices) {
+    search_report.text(Search(request, choices), options.exact)
+  } else {
+    report.text(request, Plan(Draft(request)), options.exact)
+  }
+
+  Console.print(text.trim_end())
   0
 }

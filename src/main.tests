@@ -614,3 +614,77 @@ test "a kind's chance is needed even if it has no cats" with scenarios {
       }
   })
 }
+
+test "a cost starts a search, and traps are paid for even if no evening is held" with scenarios {
+  arguments = "--bold 3 --bold-neutered 3 --bold-enters 60 --shy 0 --shy-enters 0 --traps 2 "
+    + "--places 1 --trap-cost 1000000 --evening-cost 5"
+  expected = """
+    Plans with a chance of at least 90%, cheapest first:
+    Traps  Places  Evenings  Odds of goal  Cats caught  Places unused        Cost
+        2       1         0       100.00%         0.00           0.00  2000000.00
+
+    Cheapest plan: 2 traps and 1 veterinary place.
+      Expected evenings held: 0.00
+      Expected cost: 2000000.00
+
+    Kind  Cats  Neutered  Enters a trap  After a capture
+    Bold     3         3            60%              60%
+    Shy      0         0             0%               0%
+
+    Each evening: 2 traps and 1 veterinary place.
+    Goal: catch 0 of 0 unneutered cats.
+
+    Suggested: 0 evenings, the fewest with a chance of at least 90%.
+
+    With 0 evenings:
+      Odds of reaching the goal: 100.00%
+      Expected unused appointments: 0.00
+
+    Neither another trap nor another evening helps:
+      Odds with one more trap: 100.00%
+      Odds with one more evening: 100.00%
+
+    """
+  with_tool(() => { expect output_of(arguments) == expected })
+}
+
+test "a cost of 0 starts a search too, which ends with the plan's own report" with scenarios {
+  option = each("trap", "evening", "unused")
+  opening = """
+    Plans with a chance of at least 50%, cheapest first:
+    Traps  Places  Evenings  Odds of goal  Cats caught  Places unused  Cost
+        1       2         3        57.81%         0.58           4.05  0.00
+
+    Cheapest plan: 1 trap and 2 veterinary places.
+      Expected evenings held: 2.31
+      Expected cost: 0.00
+
+
+    """
+  with_tool(() => {
+    expect output_of("{rivals} --chance 50 --{option}-cost 0")
+      == opening + output_of("{rivals} --chance 50")
+  })
+}
+
+test "each cost is paid for its own thing, and --exact ends with the total" with scenarios {
+  // There's one trap, 37/16 evenings are held, and 259/64 places are unused.
+  (option, total) = each(("trap", "1/100"), ("evening", "37/1600"), ("unused", "259/6400"))
+  with_tool(() => {
+    alone = output_of("{rivals} --chance 50 --exact")
+    expect output_of("{rivals} --chance 50 --exact --{option}-cost 0.01")
+      .ends_with("\n\n{alone}  Expected cost: {total}\n")
+  })
+}
+
+test "a cost that breaks the rules is refused by name" with scenarios {
+  option = each("--trap-cost", "--evening-cost", "--unused-cost")
+  with_tool(() => {
+    for amount in ["-1", "1000000.01", "0.001", "1.500", "5%", "free"] {
+      expect_refusal(
+        "--bold 2 --shy 1 {option} {amount}",
+        "{option} must be an amount from 0 to 1000000, with at most two decimals",
+      )
+    }
+  })
+}
