@@ -1,5 +1,5 @@
-// A number of cats or evenings as the user types it. It may have any number of digits, so that even
-// one that's too large for an Int can be refused in the same words as any other over a limit.
+// A whole number as the user types it. It may have any number of digits, so that even one that's
+// too large for an Int can be refused in the same words as any other over a limit.
 import big { Integer }
 import system
 
@@ -23,7 +23,13 @@ pub spec fn Count.value(self) -> Int { @number.value() }
 
 pub fn Count.is_negative(self) -> Bool { @number.negative }
 
+pub fn Count.is_at_least(self, other: Count) -> Bool { @number.compare(other.number) >= 0 }
+
 pub fn Count.plus(self, other: Count) -> Count { Count { number: @number.add(other.number) } }
+
+pub fn Count.minus(self, other: Count) -> Count { Count { number: @number.sub(other.number) } }
+
+pub fn Count.times(self, other: Count) -> Count { Count { number: @number.mul(other.number) } }
 
 // For a count that's already known to be within a limit.
 pub fn Count.size(self) -> Size {

@@ -9,12 +9,14 @@ import ./forecast { Effort }
 import ./percent { Percent }
 import ./plan { Draft, Plan, Request }
 import ./report
-import ./search { Choices, Range, Search }
+import ./search { Choices, Search }
 import ./search_report
-import ./traps { AtLeastOne, Resources }
+import ./span { Span }
+import ./traps { Resources }
 
 const most_cats = 200
 const most_evenings = 365
+const most_plans = 100
 
 // Nothing beyond the limits is worked out.
 claim before Draft.new(request) {
@@ -23,7 +25,15 @@ claim before Draft.new(request) {
     and (request.evenings else 0) <= 365
 }
 
+claim before Search.new(_, choices) {
+  (choices.traps.high - choices.traps.low + 1) * (choices.places.high - choices.places.low + 1)
+    <= 100
+}
+
 // Gives the exact odds of catching a colony's unneutered cats, and plans the number of evenings.
+//
+// Any range or cost starts a search, which tries each pair of traps and places, up to 100 plans.
+// It chooses the cheapest plan that reaches --chance, or else the one that comes closest.
 data Options {
   bold: Count,  // bold cats, including the neutered ones (at least 0, at most 200 with --shy)
   bold_neutered: Count = count(0),  // how many of them are already neutered (at least 0)
@@ -33,8 +43,8 @@ data Options {
   shy_neutered: Count = count(0),  // how many of them are already neutered (at least 0)
   shy_enters: Percent,  // chance that a shy cat tries a trap on an evening
   shy_reenters: Percent?,  // the same once it has been caught (unchanged by default)
-  traps: AtLeastOne,  // traps set on each evening
-  places: AtLeastOne,  // veterinary places booked for each evening
+  traps: Span,  // traps set on each evening, or a range such as 4-10 (at least 1)
+  places: Span,  // veterinary places booked for each evening, or a range (at least 1)
   goal: Count?,  // unneutered cats to catch (all by default) (at least 0)
   chance: Percent = Percent { hundredths: 9000 },  // wanted chance of reaching the goal
   max_evenings: Count = count(30),  // most evenings to suggest (0 to 365)
@@ -48,6 +58,10 @@ data Options {
     not bold_neutered.is_negative(), "--bold-neutered must be at least 0, and not too large",
     not shy.is_negative(), "--shy must be at least 0, and not too large",
     not shy_neutered.is_negative(), "--shy-neutered must be at least 0, and not too large",
+    not traps.starts_below_one(), "--traps must be at least 1",
+    not traps.runs_backward(), "--traps has a range that runs backward",
+    not places.starts_below_one(), "--places must be at least 1",
+    not places.runs_backward(), "--places has a range that runs backward",
     not (goal?.is_negative() else false), "--goal must be at least 0, and not too large",
     not max_evenings.is_negative(), "--max-evenings must be at least 0, and not too large",
     not (evenings?.is_negative() else false), "--evenings must be at least 0, and not too large"
@@ -57,6 +71,8 @@ Options is cli.Cli {
   bold_neutered as "--bold-neutered N"
   shy as "--shy N"
   shy_neutered as "--shy-neutered N"
+  traps as "--traps N[-N]"
+  places as "--places N[-N]"
   goal as "--goal N"
   max_evenings as "--max-evenings N"
   evenings as "--evenings N"
@@ -70,7 +86,8 @@ Options is cli.Cli {
   unused_cost as "--unused-cost AMOUNT"
 }
 
-// Fails if the options are beyond the limits, or contradict each other.
+// Fails if the options are beyond the limits, or contradict each other. If there are ranges, this
+// is the request for their low ends.
 fn Options.request(self) -> Request {
   claim fails == not (@is_within_limits() and @makes_sense())
   claim if succeeds { @has_numbers_of(result) }
@@ -97,7 +114,7 @@ fn Options.request(self) -> Request {
       bold: Readiness { before: @bold_enters, after: @bold_reenters else @bold_enters },
       shy: Readiness { before: @shy_enters, after: @shy_reenters else @shy_enters },
     },
-    resources: Resources { traps: @traps, places: @places },
+    resources: Resources { traps: @traps.range().low, places: @places.range().low },
     goal,
   }
 
@@ -111,11 +128,15 @@ fn Options.request(self) -> Request {
 
 // Returns none if no search was asked for.
 fn Options.choices(self) -> Choices? {
-  if @trap_cost is none and @evening_cost is none and @unused_cost is none { return none }
+  proved require @is_within_limits()
+  claim if result is some(choices) { @has_choices(choices) }
+
+  has_cost = @trap_cost is not none or @evening_cost is not none or @unused_cost is not none
+  if not (has_cost or @traps.is_range or @places.is_range) { return none }
 
   Choices {
-    traps: Range { low: @traps, high: @traps },
-    places: Range { low: @places, high: @places },
+    traps: @traps.range(),
+    places: @places.range(),
     prices: Prices {
       trap: @trap_cost else free,
       evening: @evening_cost else free,
@@ -141,6 +162,12 @@ fn Options.excesses(self) -> List<Text> {
     found.push("--evenings is more than the limit of {most_evenings}")
   }
 
+  if @traps.is_too_high() { found.push("--traps is out of range") }
+  if @places.is_too_high() { found.push("--places is out of range") }
+  if @traps.width().times(@places.width()).up_to(most_plans) is none {
+    found.push("--traps and --places make more than the limit of {most_plans} plans")
+  }
+
   found
 }
 
@@ -150,6 +177,10 @@ spec fn Options.is_within_limits(self) -> Bool {
   @bold.value() + @shy.value() <= 200
     and @max_evenings.value() <= 365
     and (@evenings?.value() else 0) <= 365
+    and max(@traps.high.value(), @places.high.value()) <= 9_223_372_036_854_775_807
+    and (@traps.high.value() - @traps.low.value() + 1)
+        * (@places.high.value() - @places.low.value() + 1)
+      <= 100
 }
 
 spec fn Options.makes_sense(self) -> Bool {
@@ -158,7 +189,7 @@ spec fn Options.makes_sense(self) -> Bool {
   bold_left >= 0 and shy_left >= 0 and (@goal?.value() else 0) <= bold_left + shy_left
 }
 
-// True if no number of cats or evenings was cut down to fit a limit.
+// True if no number was cut down to fit a limit.
 spec fn Options.has_numbers_of(self, request: Request) -> Bool {
   colony = request.effort.colony
   (colony.bold.cats, colony.bold.neutered) == (@bold.value(), @bold_neutered.value())
@@ -166,6 +197,16 @@ spec fn Options.has_numbers_of(self, request: Request) -> Bool {
     and request.effort.goal == (@goal?.value() else colony.unneutered())
     and request.max_evenings == @max_evenings.value()
     and request.evenings == @evenings?.value()
+    and request.effort.resources.traps == @traps.low.value()
+    and request.effort.resources.places == @places.low.value()
+}
+
+spec fn Options.has_choices(self, choices: Choices) -> Bool {
+  (choices.traps.low, choices.traps.high) == (@traps.low.value(), @traps.high.value())
+    and (choices.places.low, choices.places.high) == (@places.low.value(), @places.high.value())
+    and choices.prices.trap.cents == (@trap_cost?.cents else 0)
+    and choices.prices.evening.cents == (@evening_cost?.cents else 0)
+    and choices.prices.unused.cents == (@unused_cost?.cents else 0)
 }
 
 fn main() -> u8 {

@@ -688,3 +688,128 @@ test "a cost that breaks the rules is refused by name" with scenarios {
     }
   })
 }
+
+test "a whole search" with scenarios {
+  arguments = "--bold 8 --bold-neutered 6 --bold-enters 60 --bold-reenters 80 --shy 4 "
+    + "--shy-neutered 1 --shy-enters 30 --shy-reenters 5 --traps 4-5 --places 1-2 "
+    + "--goal 4 --chance 80 --max-evenings 7 --trap-cost 200 --evening-cost 150 "
+    + "--unused-cost 100"
+  expected = """
+    Plans with a chance of at least 80%, cheapest first:
+    Traps  Places  Evenings  Odds of goal  Cats caught  Places unused     Cost
+        5       2         7        86.99%         3.93           5.37  2234.80
+
+    Plans that fall short, closest first:
+    Traps  Places  Evenings  Odds of goal  Cats caught  Places unused     Cost
+        5       1         7        76.63%         3.74           1.97  2053.38
+        4       2         7        74.53%         3.75           6.89  2287.17
+        4       1         7        61.58%         3.55           2.57  1974.03
+
+    Cheapest plan: 5 traps and 2 veterinary places.
+      Expected evenings held: 4.65
+      Expected cost: 2234.80
+
+    Kind  Cats  Neutered  Enters a trap  After a capture
+    Bold     8         6            60%              80%
+    Shy      4         1            30%               5%
+
+    Each evening: 5 traps and 2 veterinary places.
+    Goal: catch 4 of 5 unneutered cats.
+
+    Evenings  Odds of goal  Cats caught  Places booked  Places unused
+           1         0.00%         1.35           2.00           0.65
+           2         7.06%         2.32           4.00           1.68
+           3        29.01%         2.99           5.86           2.87
+           4        51.19%         3.42           7.28           3.86
+           5        68.06%         3.68           8.25           4.58
+           6        79.54%         3.84           8.89           5.06
+           7        86.99%         3.93           9.30           5.37
+
+    Suggested: 7 evenings, the fewest with a chance of at least 80%.
+
+    With 7 evenings:
+      Odds of reaching the goal: 86.99%
+      Expected unused appointments: 5.37
+
+    Another trap helps more than another evening:
+      Odds with one more trap: 93.22%
+      Odds with one more evening: 91.74%
+
+    """
+  with_tool(() => { expect output_of(arguments) == expected })
+}
+
+test "a range of one number starts a search" with scenarios {
+  range = each("--traps 1-1", "--places 2-2")
+  with_tool(() => {
+    expect output_of("{rivals} {range}") == output_of("{rivals} --trap-cost 0")
+  })
+}
+
+test "a range that runs backward, lacks an end or starts below 1 is refused" with scenarios {
+  option = each("--traps", "--places")
+  with_tool(() => {
+    for (range, complaint) in [
+      ("3-2", "has a range that runs backward"),
+      ("1-0", "has a range that runs backward"),
+      ("18446744073709551617-1", "has a range that runs backward"),
+      ("3-", "has to be an integer, or a range such as 4-10"),
+      ("-3", "must be at least 1"),
+      ("0-3", "must be at least 1"),
+      ("-1-3", "must be at least 1"),
+    ] {
+      expect_refusal("--bold 3 --shy 1 {option} {range}", "{option} {complaint}")
+    }
+  })
+}
+
+const too_many_plans = "--traps and --places make more than the limit of 100 plans"
+
+test "exactly 100 plans are accepted" with scenarios {
+  (traps, places) = each(("1-100", "7"), ("7", "1-100"), ("11-20", "21-30"))
+  with_tool(() => {
+    output = output_of("{rivals} --traps {traps} --places {places}")
+    expect output.cut_text("\n\n").0.lines().size == 2 + 100
+  })
+}
+
+test "more than 100 plans are refused, however wide the ranges" with scenarios {
+  most = Int.max_value()
+  huge = "9".repeat(6000)
+  with_tool(() => {
+    for (traps, places) in [
+      ("1-101", "1"),
+      ("1", "1-101"),
+      ("1-17", "1-6"),
+      ("1-4294967296", "1-4294967296"),
+      ("1-{most}", "1-{most}"),
+    ] {
+      expect_refusal("--bold 3 --shy 1 --traps {traps} --places {places}", too_many_plans)
+    }
+
+    expect_refusal(
+      "--bold 201 --shy 0 --traps 1-{huge} --places 1-{huge}",
+      "{too_many_cats}; --traps is out of range; --places is out of range; {too_many_plans}",
+    )
+  })
+}
+
+test "traps and places can reach the largest number, but can't go beyond it" with scenarios {
+  option = each("--traps", "--places")
+  most = Int.max_value()
+  with_tool(() => {
+    expect output_of("{rivals} {option} {most - 1}-{most}").contains("{most}  ")
+    for value in ["9223372036854775808", "{most}-9223372036854775808"] {
+      expect_refusal("--bold 3 --shy 1 {option} {value}", "{option} is out of range")
+    }
+  })
+}
+
+test "a range that runs backward can't bring a search under the limit" with scenarios {
+  with_tool(() => {
+    expect_refusal(
+      "--bold 3 --shy 1 --traps 1-1000 --places 3-2",
+      "--places has a range that runs backward",
+    )
+  })
+}
