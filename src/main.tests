@@ -2,6 +2,7 @@
 import big
 import server/scenarios { CommandResult, run_command }
 import ./model_report { Question }
+import ./model_search { SearchQuestion }
 
 fn with_tool(scene: fn()) { scenarios.run(main, autostart: false, scene) }
 
@@ -1019,4 +1020,11 @@ test "costs that print alike are ranked by their exact values" with scenarios {
 
     """
   with_tool(() => { expect output_of(arguments) == expected })
+}
+
+test "every line of a search is the model's" (question: SearchQuestion) with scenarios {
+  with_tool(() => {
+    lines = output_of(question.arguments()).lines().map(line => line.words().list().join(" "))
+    expect lines == question.report()
+  })
 }

@@ -36,10 +36,7 @@ pub fn Question.arguments(self) -> Text {
 
 pub fn Question.report(self) -> List<Text> {
   history = @history(@sample.traps, max(@max_evenings, @evenings else 0) + 1)
-  suggested = history[..@max_evenings + 1].find_where(totals => {
-    times(totals.done, 10_000).compare(times(totals.denominator, @chance)) >= 0
-  })
-
+  suggested = history[..@max_evenings + 1].find_where(totals => @is_enough(totals))
   evenings = @evenings else suggested else @max_evenings
   planned = history[evenings]
   with_trap = @history(@sample.traps + 1, evenings)[evenings]
@@ -99,8 +96,12 @@ pub fn Question.report(self) -> List<Text> {
 }
 
 // Returns the totals after no evenings, one evening and so on.
-fn Question.history(self, traps: Int, evenings: Int) -> List<Totals> {
+pub fn Question.history(self, traps: Int, evenings: Int) -> List<Totals> {
   model.history(@sample.cats(), traps, @sample.places, @sample.goal(), evenings)
+}
+
+pub fn Question.is_enough(self, totals: Totals) -> Bool {
+  times(totals.done, 10_000).compare(times(totals.denominator, @chance)) >= 0
 }
 
 fn Question.heading(self) -> List<Text> {
@@ -181,27 +182,27 @@ fn explain_winner(edit lines: List<Text>) {
   }
 }
 
-fn typed(hundredths: Int) -> Text {
+pub fn typed(hundredths: Int) -> Text {
   "{two_places(hundredths).trim_suffix("0").trim_suffix(".0")}%"
 }
 
-fn odds(totals: Totals) -> Text {
+pub fn odds(totals: Totals) -> Text {
   hundredths = small(quotient(times(totals.done, 10_000), totals.denominator))
   if hundredths == 0 and not totals.done.is_zero() { "<0.01%" } else { "{two_places(hundredths)}%" }
 }
 
-fn average(sum: Nat, totals: Totals) -> Text {
+pub fn average(sum: Nat, totals: Totals) -> Text {
   two_places((small(quotient(times(sum, 1000), totals.denominator)) + 5) / 10)
 }
 
-fn exact(sum: Nat, totals: Totals) -> Text {
+pub fn exact(sum: Nat, totals: Totals) -> Text {
   common = sum.gcd(totals.denominator)
   "{quotient(sum, common)}/{quotient(totals.denominator, common)}".trim_suffix("/1")
 }
 
-fn two_places(hundredths: Int) -> Text { "{hundredths / 100}.{(hundredths % 100).zero_pad(2)}" }
+pub fn two_places(hundredths: Int) -> Text { "{hundredths / 100}.{(hundredths % 100).zero_pad(2)}" }
 
-fn times(number: Nat, factor: Int) -> Nat { number.mul(Nat.from_u64(u64(factor))) }
+pub fn times(number: Nat, factor: Int) -> Nat { number.mul(Nat.from_u64(u64(factor))) }
 
 fn quotient(dividend: Nat, divisor: Nat) -> Nat {
   dividend.div_rem(divisor)?.quotient else panic("the divisor is zero")
