@@ -30,6 +30,8 @@ pub fn Fraction.compare(self, other: Fraction) -> Int {
   claim (result > 0) == @is_above(other)
   claim (result < 0) == other.is_above(self)
 
+  // Plans with the same evenings have the same denominator, and multiplying long numbers is slow.
+  if @denominator == other.denominator { return @numerator.compare(other.numerator) }
   @numerator.mul(other.denominator).compare(other.numerator.mul(@denominator))
 }
 

@@ -31,3 +31,9 @@ test "fractions are compared by value" {
   expect over(1, 2).compare(over(4, 7)) == -1
   expect over(1, 2).compare(over(3, 7)) == 1
 }
+
+test "fractions with the same denominator are compared too" {
+  expect over(3, 7).compare(over(3, 7)) == 0
+  expect over(3, 7).compare(over(4, 7)) == -1
+  expect over(3, 7).compare(over(2, 7)) == 1
+}
