@@ -1,4 +1,6 @@
 // Puts the plans of a search in order, by their exact figures.
+part proofs/ranking
+
 import ./forecast { Outlook }
 import ./fraction { Fraction }
 import ./traps { Resources }
@@ -39,6 +41,7 @@ pub fn insert(edit ranked: List<Candidate>, take candidate: Candidate) -> Int {
   claim ranked == (old ranked)[..result] + [candidate] + (old ranked)[result..]
 
   place = ranked.partition_point(other => other.goes_before(candidate))
+  proof fits_at(ranked, candidate, place)
   ranked.insert(place, candidate)
   place
 }

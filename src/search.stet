@@ -42,7 +42,21 @@ pub fn Search.new(request: Request, choices: Choices) -> Search {
 
   // The leader's draft is kept, so that no plan is worked out twice.
   var ranked = List<Candidate>(), leader: Draft? = none
-  for resources in choices.all() {
+  plans = choices.all()
+  for at, resources in plans {
+    invariant every listed: Resources {
+      ranked.count(candidate => candidate.resources == listed) == plans[..at].count_of(listed)
+    }
+
+    invariant every candidate in ranked { is_accurate(candidate, request, choices.prices) }
+    invariant is_ranked(ranked)
+    invariant if leader is some(first) {
+      ranked.size > 0
+        and first.is_ready()
+        and first.request == with_resources(request, ranked[0].resources)
+        and first.latest == ranked[0].outlook
+    }
+
     draft = Draft(with_resources(request, resources))
     if ranking.insert(edit ranked, candidate_of(draft, choices.prices)) == 0 { leader = draft }
   }
@@ -71,10 +85,24 @@ fn Choices.all(self) -> List<Resources> {
 
   var found = List<Resources>()
   for traps in @traps.low..=@traps.high {
-    for places in @places.low..=@places.high { found.push(Resources { traps, places }) }
+    invariant @has_all_before(found, traps, @places.low)
+
+    for places in @places.low..=@places.high {
+      invariant @has_all_before(found, traps, places)
+
+      found.push(Resources { traps, places })
+    }
   }
 
   found
+}
+
+// True if `found` has each plan with fewer traps, or as many and fewer places, once, and no others.
+spec fn Choices.has_all_before(self, found: [Resources], traps: Int, places: Int) -> Bool {
+  every resources: Resources {
+    is_earlier = resources.traps < traps or (resources.traps == traps and resources.places < places)
+    found.count_of(resources) == if is_earlier and @has(resources) { 1 } else { 0 }
+  }
 }
 
 fn with_resources(request: Request, resources: Resources) -> Request {
