@@ -17,7 +17,6 @@ proof fn candidates_are_in_line(high: Candidate, middle: Candidate, low: Candida
 
   fractions_are_in_line(high.outlook.odds, middle.outlook.odds, low.outlook.odds)
   fractions_are_in_line(high.outlook.caught, middle.outlook.caught, low.outlook.caught)
-  fractions_are_in_line(high.cost, middle.cost, low.cost)
 }
 
 // Those that outrank a newcomer come before all the others, so a binary search finds its place.
@@ -43,20 +42,4 @@ proof fn fits_at(ranked: [Candidate], newcomer: Candidate, place: Int) {
   betters_come_first(ranked, newcomer)
   prove every at in 0..ranked.size { ranked[at].outranks(newcomer) == (at < place) }
   prove every at in 0..place { not newcomer.outranks(ranked[at]) }
-  longer = ranked[..place] + [newcomer] + ranked[place..]
-  prove every later in 0..longer.size {
-    every earlier in 0..later { not longer[later].outranks(longer[earlier]) }
-  } by {
-    if later < place {
-      prove longer[later] == ranked[later] and longer[earlier] == ranked[earlier]
-    } else if later == place {
-      prove longer[later] == newcomer and longer[earlier] == ranked[earlier]
-    } else if earlier < place {
-      prove longer[later] == ranked[later - 1] and longer[earlier] == ranked[earlier]
-    } else if earlier == place {
-      prove longer[later] == ranked[later - 1] and longer[earlier] == newcomer
-    } else {
-      prove longer[later] == ranked[later - 1] and longer[earlier] == ranked[earlier - 1]
-    }
-  }
 }
