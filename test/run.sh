@@ -10,6 +10,8 @@ expect_text() {
 expect_text "usage: lastcats"
 expect_text "at most 200"
 expect_text "(0 to 365)"
+expect_text "Any range or cost starts a search"
+expect_text "up to 100 plans"
 
 code=0
 "$PROGRAM" --bold many --bold-enters 60 --shy 1 --shy-enters 20 --traps 1 --places 1 \
@@ -31,6 +33,14 @@ expect_text "Odds of reaching the goal: 91.15%"
 expect_text "With 365 evenings:"
 expect_text "Odds of reaching the goal: 94.96%"
 
+# All three limits at once. No plan is certain to catch both cats, so each of the 100 takes all 365
+# evenings. The odds stop rising at two traps and two places, and any more only cost more.
+"$PROGRAM" --bold 150 --bold-neutered 148 --bold-enters 50 --bold-reenters 0 \
+  --shy 50 --shy-neutered 50 --shy-enters 0 --traps 1-10 --places 1-10 \
+  --chance 100 --max-evenings 365 --trap-cost 1000000 --unused-cost 1000000 > out
+[ "$(grep -c '^ *[0-9][0-9]*  *[0-9][0-9]*  *365  *99.99%  *2.00 ' out)" = 100 ]
+expect_text "Closest plan: 2 traps and 2 veterinary places."
+
 # Numbers that are nearly as long as an argument can be.
 huge=$(printf '1%0100000d' 0)
 code=0
@@ -40,3 +50,10 @@ code=0
 [ ! -s report ]
 expect_text "--bold and --shy add up to more than the limit of 200 cats"
 expect_text "--evenings is more than the limit of 365"
+
+code=0
+"$PROGRAM" --bold 3 --bold-enters 60 --shy 1 --shy-enters 20 --traps "1-$huge" --places "1-$huge" \
+  > report 2> out || code=$?
+[ "$code" = 2 ]
+[ ! -s report ]
+expect_text "--traps and --places make more than the limit of 100 plans"
