@@ -50,9 +50,8 @@ None.
 - A kind's `--…-enters` is needed even if there are no cats of that kind.
 - A range such as `3-3`, or a cost of 0, starts a search too, even though there's only one plan.
 - A range that runs backward, lacks an end or starts below 1 is refused by its option's name, and so
-  is a cost that breaks the rules.
+  is a cost that isn't from 0 to 1000000 with up to two decimals.
 - A cost's decimals are counted as they're typed, so `1.500` is refused, since in Turkey that's how
   1500 is written. A cost has no exponent.
 - A search's table with no plans is left out, with its heading. Its tables and costs have no
   thousands separators, but the line that names the chosen plan has them, as "Each evening:" does.
-- A search takes about as long as running its plans one by one, or less.

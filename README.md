@@ -2,7 +2,7 @@
 
 Gives the exact odds of catching a colony's remaining unneutered cats while neutered ones keep
 taking the traps. It suggests a number of evenings, and says whether another trap or another evening
-would help more.
+would help more. It can also search for the cheapest numbers of traps and veterinary places.
 
 Build it with `stet build`, and run:
 
@@ -46,14 +46,18 @@ caught. The 4 shy cats go from 30% to 5%. It prints:
 | `--bold-neutered`, `--shy-neutered` | How many of them are already neutered | 0 |
 | `--bold-enters`, `--shy-enters` | Chance that an unneutered cat tries a trap on an evening | required |
 | `--bold-reenters`, `--shy-reenters` | The same for a cat that has been caught and neutered | no change |
-| `--traps`, `--places` | Traps and veterinary places for each evening | required |
+| `--traps`, `--places` | Traps and veterinary places for each evening, or a range such as `4-10` | required |
 | `--goal` | Unneutered cats to catch | all of them |
 | `--chance` | Wanted chance of reaching the goal | 90 |
 | `--max-evenings` | Most evenings to suggest, up to 365 | 30 |
 | `--evenings` | Evenings to give the odds and the comparison for, up to 365 | the suggestion, or else the limit |
+| `--trap-cost` | Paid once for each trap, even if no evening is held | 0 |
+| `--evening-cost` | Paid for each evening that's held, so for none after the goal is reached | 0 |
+| `--unused-cost` | Paid for each unused place | 0 |
 | `--exact` | Also print the results as fractions, which can be very long | |
 
-Chances are percentages with up to two decimals, such as `60` or `2.5%`.
+Chances are percentages with up to two decimals, such as `60` or `2.5%`. Costs are from 0 to 1000000,
+with up to two decimals too.
 
 ## What it assumes
 - Each evening, every cat decides for itself whether to try a trap. Those that do arrive in a random
@@ -84,16 +88,53 @@ The second heading goes by the exact catches, and `--exact` then ends with those
 figure prints like the loser's, by odds or by cats, its block ends with "The difference is too small
 to show."
 
+## Choosing the traps and places
+Any range or cost option starts a search. A range includes both ends, and each pair of traps and
+places is a plan:
+
+    tmp/main --bold 8 --bold-neutered 6 --bold-enters 60 --bold-reenters 80 \
+      --shy 4 --shy-neutered 1 --shy-enters 30 --shy-reenters 5 \
+      --traps 4-5 --places 1-2 --goal 4 --chance 80 --max-evenings 7 \
+      --trap-cost 200 --evening-cost 150 --unused-cost 100
+
+It prints this, and then the chosen plan's whole report, whose extra trap may be beyond the range:
+
+    Plans with a chance of at least 80%, cheapest first:
+    Traps  Places  Evenings  Odds of goal  Cats caught  Places unused     Cost
+        5       2         7        86.99%         3.93           5.37  2234.80
+
+    Plans that fall short, closest first:
+    Traps  Places  Evenings  Odds of goal  Cats caught  Places unused     Cost
+        5       1         7        76.63%         3.74           1.97  2053.38
+        4       2         7        74.53%         3.75           6.89  2287.17
+        4       1         7        61.58%         3.55           2.57  1974.03
+
+    Cheapest plan: 5 traps and 2 veterinary places.
+      Expected evenings held: 4.65
+      Expected cost: 2234.80
+
+A plan has the evenings that its own report would use: `--evenings`, or else its suggestion, or else
+the limit. It qualifies if its odds with those evenings reach `--chance`. Its cost is the expected
+total of the three costs.
+
+Qualifying plans rank by lowest cost. The rest rank by highest odds, then most cats caught, then
+lowest cost. Remaining ties go to fewer traps, then fewer places. The exact figures are compared, so
+two that print alike may not tie. The first row is the chosen plan. If none qualifies, it's called
+the "Closest plan", and the exit code is still 0. `--exact` ends with its cost as a fraction.
+
 ## Limits
 A colony can have at most 200 cats, counting both kinds, neutered or not. `--evenings` and
-`--max-evenings` can be at most 365, though the comparison's extra evening may be the 366th. Anything
-larger is refused at once, with exit code 2 and a message that names the options and the limit. Traps
-and places can be as many as 9,223,372,036,854,775,807, the largest number that's read for them.
+`--max-evenings` can be at most 365, though the comparison's extra evening may be the 366th. A search
+can have at most 100 plans. Anything larger is refused at once, with exit code 2 and a message that
+names the options and the limit. Traps and places can be as many as 9,223,372,036,854,775,807, and
+more are refused as out of range.
 
 **Runs near the limits can still be very slow.** With half the cats unneutered, 6 traps, 4 places and
 30 evenings, 40 cats take 0.2 seconds, 100 take a few seconds and 200 take about a minute. With 365
 evenings, 40 cats take 4 seconds and 100 take over two minutes, and 200 take far longer. Chances with
-decimals can take over twice as long, and more traps and places take longer too.
+decimals can take over twice as long, and more traps and places take longer too. A search takes
+about as long as its plans would one by one, and often half that: 100 plans for 100 cats and 30
+evenings take a minute and a half.
 
 ## How it's checked
 **Proved,** for runs that finish:
@@ -113,10 +154,18 @@ decimals can take over twice as long, and more traps and places take longer too.
 - The catches are compared just when the odds with one more trap and with one more evening are both
   exactly zero. The plan's own odds are then zero too, so no addition that helps is hidden. Given the
   odds of each catch on one evening, the three catches are exact, and their verdict agrees with them.
-- No plan is worked out for more than 200 cats, or with `--evenings` or `--max-evenings` above 365.
-  Options that have been read are refused only if they're beyond those limits, or have more neutered
-  cats than cats, or a goal above the unneutered ones. Otherwise the plan gets their numbers of cats
-  and evenings unchanged.
+- A search ranks every plan in the ranges once, and no other. Each has the evenings that it would
+  have alone, and qualifies just when its odds reach the chance. Given the odds of each catch on one
+  evening, its odds, cats caught and places unused are exact, as they are when it's run alone.
+- Given those figures, each plan's cost is exact. The evenings held are taken to be the places
+  booked, divided by the places for one evening.
+- The plans are ranked by the rules above, and the first is chosen. No qualifying plan costs less
+  than it, and it falls short only if they all do.
+- No plan is worked out for more than 200 cats, or with `--evenings` or `--max-evenings` above 365,
+  and no search for more than 100 plans. Options that have been read are refused only if they're
+  beyond the limits, or have more neutered cats than cats, or a goal above the unneutered ones.
+  Otherwise the plan gets their numbers of cats, evenings, traps and places unchanged, and a search
+  gets their ranges and costs.
 - The odds never fall as evenings are added.
 - Odds that are written as a percentage are rounded down to a hundredth, or are <0.01% if they're
   that small but not zero. Averages are rounded to the nearest hundredth.
@@ -132,12 +181,16 @@ didn't, the command would stop without a report. Two more rules are proved from 
   of a model that follows each cat, for up to five cats, and of one that keeps a tally, for
   generated colonies of up to 14 and a fixed one of 20. Whole forecasts are also compared with a
   simulation of 18 cats and a formula for 100.
-- Reading the options, their defaults, and a refusal's message and exit code, with numbers of up to
-  100,001 digits.
+- Reading the options, their defaults, which of them start a search, and a refusal's message and
+  exit code, with numbers of up to 100,001 digits. Reading includes refusing a cost that breaks the
+  rules, and a range that runs backward, lacks an end or starts below 1.
 - The report's words for the suggestion and the verdicts, when it says that a difference is too small
   to show, which figure goes where, how far the table runs, and the lowest terms that `--exact`
   prints. For generated options with up to five cats, every line has to match a report that's
   written from the cat-by-cat model.
+- How a search is printed: its tables, its words, and that the report after them is the chosen
+  plan's. For generated searches with up to five cats and 16 plans, every line has to match the
+  cat-by-cat model, which counts the evenings held for itself.
 - That memory grows no faster than the evenings, for up to 1,000 of them, which is more than the
   command accepts.
 - That a run finishes without a panic.
