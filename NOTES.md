@@ -6,7 +6,7 @@ None.
 ## Rules that must always hold
 1. A cat occupies at most one trap in an evening, and a trap holds at most one cat.
 2. The colony's total never changes.
-3. New captures never exceed the veterinary places booked.
+3. New captures never exceed the veterinary places booked for their evening.
 4. The suggested number of evenings is the smallest that reaches the requested chance, if any within
    the limit does.
 5. The odds are exact, and the printed odds never promise more than the exact ones.
@@ -21,9 +21,14 @@ None.
     chosen only if all do.
 11. Every plan in the ranges is listed once, with the figures that a run of that plan alone gives.
 12. Costs are exact before they're rounded.
+13. With `--book-as-needed`, no evening books more places than the goal still needs, or more than
+    `--places`.
+14. The places booked and unused are exact before they're rounded.
 
 ## Other rules
-- Places are booked for each evening, the same number every time. An unused one doesn't carry over.
+- Places are booked for each evening, and an unused one doesn't carry over.
+- With `--book-as-needed`, the empty traps are closed once that evening's own places are filled. So
+  no cat beyond the goal is caught, even if the colony has more that are unneutered.
 - If the goal is reached early, the neighbors finish that evening and book no more, so the evenings
   after it add no unused appointments.
 - Only a cat's first capture changes its readiness. One that's already neutered counts as having
