@@ -36,40 +36,28 @@ pub data Prices {
   unused: Price,   // Paid for each unused place.
 }
 
-// Every evening that's held books the same number of places, and no other evening books any.
-pub fn evenings_held(resources: Resources, outlook: Outlook) -> Fraction {
-  claim result.numerator == outlook.booked.numerator
-  claim result.denominator.value() == outlook.booked.denominator.value() * resources.places
-
-  Fraction {
-    numerator: outlook.booked.numerator,
-    denominator: outlook.booked.denominator.mul(nat(resources.places)),
-  }
-}
-
 // Returns the expected total of the three costs.
 pub fn Prices.total(self, resources: Resources, outlook: Outlook) -> Fraction {
-  proved require outlook.unused.denominator == outlook.booked.denominator
+  proved require outlook.unused.denominator == outlook.held.denominator
   claim @is_total(result, resources, outlook)
 
-  held = evenings_held(resources, outlook)
-  for_traps = @trap.times(held.denominator.mul(nat(resources.traps)))
-  for_evenings = @evening.times(held.numerator)
-  for_unused = @unused.times(outlook.unused.numerator.mul(nat(resources.places)))
+  for_traps = @trap.times(outlook.held.denominator.mul(nat(resources.traps)))
+  for_evenings = @evening.times(outlook.held.numerator)
+  for_unused = @unused.times(outlook.unused.numerator)
   Fraction {
     numerator: for_traps.add(for_evenings).add(for_unused),
-    denominator: held.denominator.mul(nat(100)),
+    denominator: outlook.held.denominator.mul(nat(100)),
   }
 }
 
-// True if `cost` is exactly trap * traps + evening * booked / places + unused * (unused places).
+// True if `cost` is exactly trap * traps + evening * (evenings held) + unused * (unused places).
 pub spec fn Prices.is_total(self, cost: Fraction, resources: Resources, outlook: Outlook) -> Bool {
-  ways = outlook.booked.denominator.value()
-  cost.denominator.value() == 100 * resources.places * ways
+  ways = outlook.held.denominator.value()
+  cost.denominator.value() == 100 * ways
     and cost.numerator.value()
-      == @trap.cents * resources.traps * resources.places * ways
-        + @evening.cents * outlook.booked.numerator.value()
-        + @unused.cents * outlook.unused.numerator.value() * resources.places
+      == @trap.cents * resources.traps * ways
+        + @evening.cents * outlook.held.numerator.value()
+        + @unused.cents * outlook.unused.numerator.value()
 }
 
 fn Price.times(self, amount: Nat) -> Nat { amount.mul(nat(@cents)) }

@@ -60,6 +60,6 @@ test cost_of {
 
 test "the evenings held are those that the model counts" (sample: Sample, evenings: Spare) {
   totals = model.follow(sample.cats(), sample.traps, sample.places, sample.goal(), evenings)
-  held = evenings_held(sample.resources(), outlook_after(sample.effort(), evenings))
+  held = outlook_after(sample.effort(), evenings).held
   expect held.compare(Fraction { numerator: totals.held, denominator: totals.denominator }) == 0
 }

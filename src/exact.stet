@@ -9,7 +9,7 @@ import ./evening { Evening, Outcome }
 import ./forecast { Effort }
 import ./fraction { Fraction }
 
-pub type Figure = odds | caught | booked
+pub type Figure = odds | caught | held | booked
 
 // True if `value` is that figure, for an effort that's allowed this many evenings.
 pub spec fn is_figure(value: Fraction, figure: Figure, effort: Effort, evenings: Int) -> Bool {
@@ -18,7 +18,7 @@ pub spec fn is_figure(value: Fraction, figure: Figure, effort: Effort, evenings:
 }
 
 // The numerator of a figure, over `ways(effort).power(evenings)`, when the colony is in this state
-// and that many evenings are left. It leaves out the places that were booked before.
+// and that many evenings are left. It leaves out the evenings and places that came before.
 pub spec fn expected(figure: Figure, effort: Effort, colony: Colony, evenings: Int) -> Int {
   decreases evenings
   claim if figure is :odds { result >= 0 }
@@ -38,12 +38,16 @@ pub spec fn at_end(figure: Figure, effort: Effort, colony: Colony) -> Int {
   match figure {
     :odds => if has_reached_goal(effort, colony) { 1 } else { 0 }
     :caught => newly_neutered(effort, colony)
-    :booked => 0
+    :held | :booked => 0
   }
 }
 
 pub spec fn added_each_evening(figure: Figure, effort: Effort) -> Int {
-  if figure is :booked { effort.resources.places } else { 0 }
+  match figure {
+    :odds | :caught => 0
+    :held => 1
+    :booked => effort.resources.places
+  }
 }
 
 pub spec fn newly_neutered(effort: Effort, colony: Colony) -> Int {

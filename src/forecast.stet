@@ -16,6 +16,7 @@ pub data Outlook {
   evenings: Int,
   odds: Fraction,    // Of having reached the goal.
   caught: Fraction,  // Unneutered cats.
+  held: Fraction,    // Evenings, since none is held once the goal is reached.
   booked: Fraction,  // Veterinary places, on the evenings that are held.
   unused: Fraction,
 }
@@ -24,6 +25,7 @@ pub data Outlook {
 pub spec fn Outlook.is_exact(self, effort: Effort) -> Bool {
   exact.is_figure(@odds, :odds, effort, @evenings)
     and exact.is_figure(@caught, :caught, effort, @evenings)
+    and exact.is_figure(@held, :held, effort, @evenings)
     and exact.is_figure(@booked, :booked, effort, @evenings)
     and @unused.denominator == @booked.denominator
     and @unused.numerator.value() == @booked.numerator.value() - @caught.numerator.value()
@@ -34,8 +36,8 @@ pub type Forecast {
   pub readonly evenings: Int = 0,
   evening: Evening,
   weights: Map<Colony, Nat>,  // Only has the states that can happen.
-  booked: Nat,                // The average number of places booked so far.
-  denominator: Nat,           // Of `weights` and `booked`.
+  held: Nat,                  // The average number of evenings held so far.
+  denominator: Nat,           // Of `weights` and `held`.
   known_outcomes: Map<Colony, List<Outcome>> = Map(),
 }
   claim @evening.resources == @effort.resources
@@ -51,7 +53,7 @@ pub type Forecast {
   }
 
   claim @evenings >= 0 and @denominator.value() == ways(@effort).power(@evenings)
-  claim leads_to_figures(@effort, @evenings, @weights, @booked.value())
+  claim leads_to_figures(@effort, @evenings, @weights, tally_of(@effort, @held))
 
 // No cat has appeared, vanished or changed its kind, and no more are newly neutered than had
 // places.
@@ -78,7 +80,7 @@ pub fn Forecast.new(effort: Effort) -> Forecast {
     effort,
     evening: Evening(effort.colony, effort.habits, effort.resources),
     weights,
-    booked: Nat.zero(),
+    held: Nat.zero(),
     denominator: nat(1),
   }
 }
@@ -88,19 +90,20 @@ pub fn Forecast.add_evening(edit self) {
 
   var next = Map<Colony, Nat>()
   spec var seen = List<State>()
-  spec var places = 0
+  spec earlier = tally_of(@effort, @held)
+  spec var added = Tally { held: 0, booked: 0 }
   for colony, weight in @weights {
     invariant seen + _rest.entry_list() == @weights.entry_list()
-    invariant @booked.value() == (old @booked).value() + places
-    invariant has_advanced(@effort, seen, next, places)
+    invariant tally_of(@effort, @held) == earlier.plus(added)
+    invariant has_advanced(@effort, seen, next, added)
 
     spec before = next
     spec state = MapEntry { key: colony, value: weight }
     if @effort.is_done(colony) {
       add_weight(edit next, colony, weight.mul(@evening.denominator))
-      proof stays(@effort, seen, places, state, before, next)
+      proof stays(@effort, seen, added, state, before, next)
     } else {
-      @booked = @booked.add(weight.mul(nat(@effort.resources.places)))
+      @held = @held.add(weight)
       if not @known_outcomes.has(colony) { @known_outcomes[colony] = @evening.outcomes(colony) }
       spec branches = exact.branches(@effort, colony)
       prove branches == @known_outcomes[colony].map(outcome => exact.branch_of(colony, outcome))
@@ -112,16 +115,16 @@ pub fn Forecast.add_evening(edit self) {
         proof spreads_further(@effort, weight, branches, at, before, partway, next)
       }
 
-      proof moves_on(@effort, seen, places, state, before, next)
-      spec places += weight.value() * @effort.resources.places
+      proof moves_on(@effort, seen, added, state, before, next)
+      spec added = added.with_evening(@effort, state)
     }
 
     spec seen += [state]
   }
 
-  proof evening_is_over(@effort, @evenings, @weights, (old @booked).value(), next, places)
+  proof evening_is_over(@effort, @evenings, @weights, earlier, next, added)
   @weights = next
-  @booked = @booked.mul(@evening.denominator)
+  @held = @held.mul(@evening.denominator)
   @denominator = @denominator.mul(@evening.denominator)
   @evenings += 1
 }
@@ -144,7 +147,7 @@ pub fn Forecast.outlook(self) -> Outlook {
   claim not result.caught.is_above(result.booked)
 
   var done = Nat.zero(), caught = Nat.zero()
-  proof ends_here(@effort, @evenings, @weights, @booked.value())
+  proof ends_here(@effort, @evenings, @weights, tally_of(@effort, @held))
   for colony, weight in @weights {
     invariant done.value() + carried_on(:odds, @effort, _rest.entry_list(), 0)
       == expected(:odds, @effort, @effort.colony, @evenings)
@@ -155,17 +158,20 @@ pub fn Forecast.outlook(self) -> Outlook {
     caught = caught.add(weight.mul(nat(@effort.caught(colony))))
   }
 
+  booked = @held.mul(nat(@effort.resources.places))
+
   // So the panic below can't happen.
-  prove caught.value() <= @booked.value() by {
+  prove caught.value() <= booked.value() by {
     exact.catch_has_places(@effort, @effort.colony, @evenings)
   }
 
-  unused = @booked.checked_sub(caught) else panic("more cats were caught than had places")
+  unused = booked.checked_sub(caught) else panic("more cats were caught than had places")
   Outlook {
     evenings: @evenings,
     odds: @fraction(done),
     caught: @fraction(caught),
-    booked: @fraction(@booked),
+    held: @fraction(@held),
+    booked: @fraction(booked),
     unused: @fraction(unused),
   }
 }

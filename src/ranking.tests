@@ -16,6 +16,7 @@ fn candidate(
       evenings: 1,
       odds: tiny(odds, traps),
       caught: tiny(caught, traps),
+      held: tiny(0, traps),
       booked: tiny(0, traps),
       unused: tiny(0, traps),
     },

@@ -1,6 +1,5 @@
 // Puts a search into words.
 import unicode
-import ./cost
 import ./ranking { Candidate }
 import ./report
 import ./search { Search }
@@ -42,10 +41,9 @@ fn row(candidate: Candidate) -> List<Text> {
 
 fn choice(chosen: Candidate) -> Text {
   merit = if chosen.qualifies { "Cheapest" } else { "Closest" }
-  held = cost.evenings_held(chosen.resources, chosen.outlook)
   """
     {merit} plan: {report.resources_text(chosen.resources)}.
-      Expected evenings held: {held.decimal_text()}
+      Expected evenings held: {chosen.outlook.held.decimal_text()}
       Expected cost: {chosen.cost.decimal_text()}
 
     """
