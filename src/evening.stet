@@ -5,9 +5,9 @@
 import big { Nat }
 import ./colony { Catch, Colony }
 import ./counting { Counting, convolve, weighted_sum }
-import ./fraction { nat }
+import ./fraction { divide, nat }
 import ./percent { Percent, hundredths_in_all }
-import ./traps { Crowd, Resources }
+import ./traps { AtLeastOne, Crowd, Resources }
 
 // The chance that a cat tries to enter a trap on an evening, before and after its first capture.
 pub data Readiness { before: Percent, after: Percent }
@@ -39,10 +39,13 @@ pub fn Evening.new(colony: Colony, habits: Habits, resources: Resources) -> Even
   }
 }
 
-// Returns each catch that can happen. The colony is the one that was given to `new`, as it was then
-// or after any catches.
-pub fn Evening.outcomes(self, colony: Colony) -> List<Outcome> {
-  claim every outcome in result { is_possible(outcome.caught, colony, @resources) }
+// Returns each catch that can happen if this many places are booked. The colony is the one that was
+// given to `new`, as it was then or after any catches.
+pub fn Evening.outcomes(self, colony: Colony, places: AtLeastOne) -> List<Outcome> {
+  require places <= @resources.places
+  claim every outcome in result {
+    is_possible(outcome.caught, colony, @resources.traps, places)
+  }
 
   // This holds only because it's checked below, on every call.
   claim result.sum(outcome => outcome.weight.value()) == @denominator.value()
@@ -53,13 +56,15 @@ pub fn Evening.outcomes(self, colony: Colony) -> List<Outcome> {
   )
 
   // The same table without its last index, since it no longer matters how many neutered cats come.
-  catching = @catching.map(rows => {
+  var catching = @catching.map(rows => {
     rows[..colony.unneutered() + 1].map(row => weighted_sum(neutered_turnout, row))
   })
 
+  if places < catching.size - 1 { catching[places] = @closing_at(places, catching) }
+
   bold_turnout = @turnout(colony.bold.unneutered(), @habits.bold.before)
   shy_turnout = @turnout(colony.shy.unneutered(), @habits.shy.before)
-  most = min(@resources.traps, @resources.places)
+  most = min(@resources.traps, places)
   var found = List<Outcome>()
   for bold in 0..=min(colony.bold.unneutered(), most) {
     for shy in 0..=min(colony.shy.unneutered(), most - bold) {
@@ -73,11 +78,11 @@ pub fn Evening.outcomes(self, colony: Colony) -> List<Outcome> {
   found
 }
 
-pub spec fn is_possible(caught: Catch, colony: Colony, resources: Resources) -> Bool {
+pub spec fn is_possible(caught: Catch, colony: Colony, traps: Int, places: Int) -> Bool {
   caught.bold <= colony.bold.cats - colony.bold.neutered
     and caught.shy <= colony.shy.cats - colony.shy.neutered
-    and caught.bold + caught.shy <= resources.traps
-    and caught.bold + caught.shy <= resources.places
+    and caught.bold + caught.shy <= traps
+    and caught.bold + caught.shy <= places
 }
 
 // At `[k][u][n]`, this counts the orders in which one given set of k cats are the new captures,
@@ -103,6 +108,21 @@ fn catching_table(
   }
 
   table
+}
+
+// Returns the row of `catching` for a catch that fills the places, when there are fewer of them
+// than the table was made for. Smaller catches aren't affected. A larger one stops at its first
+// cats, and each set of that size comes first in an equal share of its orders.
+fn Evening.closing_at(self, places: Int, catching: [List<Nat>]) -> List<Nat> {
+  List.filled_by(catching[places].size, coming => {
+    var orders = Nat.zero()
+    for caught in places..=min(coming, catching.size - 1) {
+      share = divide(catching[caught][coming], @counting.choices(caught, places))
+      orders = orders.add(share.mul(@counting.choices(coming - places, caught - places)))
+    }
+
+    orders
+  })
 }
 
 // The largest step that every chance is a multiple of. Counting in those keeps the weights short.

@@ -1,12 +1,12 @@
 import ./fraction { Fraction }
 import ./model
-import ./samples { Sample, colony_of, habits }
+import ./samples { Sample, Spare, colony_of, habits }
 import ./tally_model
 
 // Lists each catch as its bold cats, its shy cats and its odds.
 fn catches(colony: Colony, chances: Habits, resources: Resources) -> Text {
   evening = Evening(colony, chances, resources)
-  evening.outcomes(colony)
+  evening.outcomes(colony, resources.places)
     .map(outcome => {
       odds = Fraction { numerator: outcome.weight, denominator: evening.denominator }
       "{outcome.caught.bold}+{outcome.caught.shy}:{odds.exact_text()}"
@@ -28,7 +28,7 @@ test "spare traps catch no more cats than there are places" {
     == "0+1:1/3 1+0:2/3"
 }
 
-test "an evening's odds are those of following each cat" (sample: Sample) {
+test "an evening's odds are those of following each cat" (sample: Sample, unbooked: Spare) {
   colony = sample.colony()
   var expected = Map<Catch, Nat>()
   for cats, weight in model.one_evening(sample.cats(), sample.traps, sample.places) {
@@ -39,8 +39,9 @@ test "an evening's odds are those of following each cat" (sample: Sample) {
     total = total.add(weight)
   }
 
-  evening = Evening(colony, sample.habits, sample.resources())
-  outcomes = evening.outcomes(colony)
+  most = Resources { traps: sample.traps, places: sample.places + unbooked }
+  evening = Evening(colony, sample.habits, most)
+  outcomes = evening.outcomes(colony, sample.places)
   expect outcomes.size == expected.size
   for outcome in outcomes {
     expect expected.get(outcome.caught)?.mul(evening.denominator)
@@ -48,15 +49,18 @@ test "an evening's odds are those of following each cat" (sample: Sample) {
   }
 }
 
-// Compares the odds for `colony` with the model's, when the effort began with `start`.
+// Compares the odds for `colony` with the model's, when the effort began with `start`. It tries
+// each number of places that can be booked.
 fn expect_tallied_odds(start: Colony, colony: Colony, chances: Habits, resources: Resources) {
-  expected = tally_model.one_evening(colony, chances, resources.traps, resources.places)
   evening = Evening(start, chances, resources)
-  outcomes = evening.outcomes(colony)
-  expect outcomes.size == expected.size
-  for outcome in outcomes {
-    expect expected.get(outcome.caught)?.mul(evening.denominator)
-      == outcome.weight.mul(model.all_ways(colony.total()))
+  for places in 1..=resources.places {
+    expected = tally_model.one_evening(colony, chances, resources.traps, places)
+    outcomes = evening.outcomes(colony, places)
+    expect outcomes.size == expected.size
+    for outcome in outcomes {
+      expect expected.get(outcome.caught)?.mul(evening.denominator)
+        == outcome.weight.mul(model.all_ways(colony.total()))
+    }
   }
 }
 

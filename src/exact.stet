@@ -82,7 +82,7 @@ pub spec fn branches(effort: Effort, colony: Colony) -> [Branch] {
   }
 
   evening = evening_of(effort) else return []
-  outcomes = outcomes_of(evening, colony) else return []
+  outcomes = outcomes_of(evening, colony, effort.resources.places) else return []
   outcomes.map(outcome => branch_of(colony, outcome))
 }
 
@@ -96,4 +96,6 @@ pub fn evening_of(effort: Effort) -> Evening? {
   Evening(effort.colony, effort.habits, effort.resources)
 }
 
-pub fn outcomes_of(evening: Evening, colony: Colony) -> List<Outcome>? { evening.outcomes(colony) }
+pub fn outcomes_of(evening: Evening, colony: Colony, places: Int) -> List<Outcome>? {
+  evening.outcomes(colony, places)
+}

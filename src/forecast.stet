@@ -43,13 +43,15 @@ pub type Forecast {
   claim @evening.resources == @effort.resources
   claim every colony, _ in @weights { can_follow(colony, @effort, @evenings) }
   claim every colony, outcomes in @known_outcomes {
-    every outcome in outcomes { is_possible(outcome.caught, colony, @effort.resources) }
+    every outcome in outcomes {
+      is_possible(outcome.caught, colony, @effort.resources.traps, @effort.resources.places)
+    }
   }
 
   // What's kept from one evening to the next belongs to this effort, and is never stale.
   claim exact.evening_of(@effort) == some(@evening)
   claim every colony, outcomes in @known_outcomes {
-    exact.outcomes_of(@evening, colony) == some(outcomes)
+    exact.outcomes_of(@evening, colony, @effort.resources.places) == some(outcomes)
   }
 
   claim @evenings >= 0 and @denominator.value() == ways(@effort).power(@evenings)
@@ -104,7 +106,10 @@ pub fn Forecast.add_evening(edit self) {
       proof stays(@effort, seen, added, state, before, next)
     } else {
       @held = @held.add(weight)
-      if not @known_outcomes.has(colony) { @known_outcomes[colony] = @evening.outcomes(colony) }
+      if not @known_outcomes.has(colony) {
+        @known_outcomes[colony] = @evening.outcomes(colony, @effort.resources.places)
+      }
+
       spec branches = exact.branches(@effort, colony)
       prove branches == @known_outcomes[colony].map(outcome => exact.branch_of(colony, outcome))
       for at, outcome in @known_outcomes[colony] {

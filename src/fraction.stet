@@ -72,7 +72,7 @@ pub fn Fraction.exact_text(self) -> Text {
   if common == @denominator { "{numerator}" } else { "{numerator}/{divide(@denominator, common)}" }
 }
 
-fn divide(dividend: Nat, divisor: Nat) -> Nat {
+pub fn divide(dividend: Nat, divisor: Nat) -> Nat {
   division = dividend.div_rem(divisor) else panic("a divisor is never zero")
   division.quotient
 }
