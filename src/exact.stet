@@ -28,7 +28,7 @@ pub spec fn expected(figure: Figure, effort: Effort, colony: Colony, evenings: I
     return ways(effort) * expected(figure, effort, colony, evenings - 1)
   }
 
-  added_each_evening(figure, effort) * ways(effort).power(evenings)
+  added_by_evening(figure, effort, colony) * ways(effort).power(evenings)
     + branches(effort, colony).sum(branch => {
       branch.weight * expected(figure, effort, branch.later, evenings - 1)
     })
@@ -42,11 +42,22 @@ pub spec fn at_end(figure: Figure, effort: Effort, colony: Colony) -> Int {
   }
 }
 
-pub spec fn added_each_evening(figure: Figure, effort: Effort) -> Int {
+pub spec fn added_by_evening(figure: Figure, effort: Effort, colony: Colony) -> Int {
   match figure {
     :odds | :caught => 0
     :held => 1
-    :booked => effort.resources.places
+    :booked => places_booked(effort, colony)
+  }
+}
+
+// For an evening that starts with the colony in this state.
+pub spec fn places_booked(effort: Effort, colony: Colony) -> Int {
+  if has_reached_goal(effort, colony) { return 0 }
+  still_needed = effort.goal - newly_neutered(effort, colony)
+  if effort.books_as_needed and still_needed < effort.resources.places {
+    still_needed
+  } else {
+    effort.resources.places
   }
 }
 
@@ -78,11 +89,11 @@ pub spec fn branches(effort: Effort, colony: Colony) -> [Branch] {
   claim every branch in result {
     0
       <= newly_neutered(effort, branch.later) - newly_neutered(effort, colony)
-      <= effort.resources.places
+      <= places_booked(effort, colony)
   }
 
   evening = evening_of(effort) else return []
-  outcomes = outcomes_of(evening, colony, effort.resources.places) else return []
+  outcomes = outcomes_of(evening, colony, places_booked(effort, colony)) else return []
   outcomes.map(outcome => branch_of(colony, outcome))
 }
 

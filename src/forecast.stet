@@ -4,12 +4,18 @@ part proofs/forecast
 import big { Nat }
 import ./colony { Colony }
 import ./evening { Evening, Habits, Outcome, is_possible }
-import ./exact { Branch, Figure, expected, ways }
+import ./exact { Branch, Figure, expected, places_booked, ways }
 import ./fraction { Fraction, nat }
-import ./traps { Resources }
+import ./traps { AtLeastOne, Resources }
 
 // An effort to neuter `goal` more cats. It ends with the evening on which the goal is reached.
-pub data Effort { colony: Colony, habits: Habits, resources: Resources, goal: Int }
+pub data Effort {
+  colony: Colony,
+  habits: Habits,
+  resources: Resources,
+  goal: Int,
+  books_as_needed: Bool = false,  // If so, no evening books more places than the goal still needs.
+}
 
 // What to expect from allowing a number of evenings. All but the odds are averages.
 pub data Outlook {
@@ -31,31 +37,34 @@ pub spec fn Outlook.is_exact(self, effort: Effort) -> Bool {
     and @unused.numerator.value() == @booked.numerator.value() - @caught.numerator.value()
 }
 
+// The places booked are worked out from `held` and `spared`, since a total of their own would be
+// one more long number to multiply on every evening.
 pub type Forecast {
   pub readonly effort: Effort,
   pub readonly evenings: Int = 0,
   evening: Evening,
   weights: Map<Colony, Nat>,  // Only has the states that can happen.
   held: Nat,                  // The average number of evenings held so far.
-  denominator: Nat,           // Of `weights` and `held`.
+  spared: Nat,                // The average number of places that they did without.
+  denominator: Nat,           // Of `weights`, `held` and `spared`.
   known_outcomes: Map<Colony, List<Outcome>> = Map(),
 }
   claim @evening.resources == @effort.resources
   claim every colony, _ in @weights { can_follow(colony, @effort, @evenings) }
   claim every colony, outcomes in @known_outcomes {
     every outcome in outcomes {
-      is_possible(outcome.caught, colony, @effort.resources.traps, @effort.resources.places)
+      is_possible(outcome.caught, colony, @effort.resources.traps, places_booked(@effort, colony))
     }
   }
 
   // What's kept from one evening to the next belongs to this effort, and is never stale.
   claim exact.evening_of(@effort) == some(@evening)
   claim every colony, outcomes in @known_outcomes {
-    exact.outcomes_of(@evening, colony, @effort.resources.places) == some(outcomes)
+    exact.outcomes_of(@evening, colony, places_booked(@effort, colony)) == some(outcomes)
   }
 
   claim @evenings >= 0 and @denominator.value() == ways(@effort).power(@evenings)
-  claim leads_to_figures(@effort, @evenings, @weights, tally_of(@effort, @held))
+  claim leads_to_figures(@effort, @evenings, @weights, tally_of(@effort, @held, @spared))
 
 // No cat has appeared, vanished or changed its kind, and no more are newly neutered than had
 // places.
@@ -73,6 +82,20 @@ fn Effort.caught(self, colony: Colony) -> Int { colony.neutered() - @colony.neut
 
 fn Effort.is_done(self, colony: Colony) -> Bool { @caught(colony) >= @goal }
 
+fn Effort.places_to_book(self, colony: Colony) -> AtLeastOne {
+  proved require not exact.has_reached_goal(self, colony)
+  claim result == places_booked(self, colony)
+
+  // No evening books more than the neighbors allowed, or, as needed, any place beyond the goal.
+  claim result <= @resources.places
+  claim if @books_as_needed { exact.newly_neutered(self, colony) + result <= @goal }
+
+  // Booking fewer never turns away a cat that the goal needs.
+  claim if result < @resources.places { exact.newly_neutered(self, colony) + result >= @goal }
+
+  if @books_as_needed { min(@resources.places, @goal - @caught(colony)) } else { @resources.places }
+}
+
 pub fn Forecast.new(effort: Effort) -> Forecast {
   claim result.effort == effort and result.evenings == 0
 
@@ -83,6 +106,7 @@ pub fn Forecast.new(effort: Effort) -> Forecast {
     evening: Evening(effort.colony, effort.habits, effort.resources),
     weights,
     held: Nat.zero(),
+    spared: Nat.zero(),
     denominator: nat(1),
   }
 }
@@ -92,11 +116,11 @@ pub fn Forecast.add_evening(edit self) {
 
   var next = Map<Colony, Nat>()
   spec var seen = List<State>()
-  spec earlier = tally_of(@effort, @held)
+  spec earlier = tally_of(@effort, @held, @spared)
   spec var added = Tally { held: 0, booked: 0 }
   for colony, weight in @weights {
     invariant seen + _rest.entry_list() == @weights.entry_list()
-    invariant tally_of(@effort, @held) == earlier.plus(added)
+    invariant tally_of(@effort, @held, @spared) == earlier.plus(added)
     invariant has_advanced(@effort, seen, next, added)
 
     spec before = next
@@ -105,9 +129,11 @@ pub fn Forecast.add_evening(edit self) {
       add_weight(edit next, colony, weight.mul(@evening.denominator))
       proof stays(@effort, seen, added, state, before, next)
     } else {
+      places = @effort.places_to_book(colony)
       @held = @held.add(weight)
+      @spared = @spared.add(weight.mul(nat(@effort.resources.places - places)))
       if not @known_outcomes.has(colony) {
-        @known_outcomes[colony] = @evening.outcomes(colony, @effort.resources.places)
+        @known_outcomes[colony] = @evening.outcomes(colony, places)
       }
 
       spec branches = exact.branches(@effort, colony)
@@ -130,6 +156,7 @@ pub fn Forecast.add_evening(edit self) {
   proof evening_is_over(@effort, @evenings, @weights, earlier, next, added)
   @weights = next
   @held = @held.mul(@evening.denominator)
+  @spared = @spared.mul(@evening.denominator)
   @denominator = @denominator.mul(@evening.denominator)
   @evenings += 1
 }
@@ -152,7 +179,7 @@ pub fn Forecast.outlook(self) -> Outlook {
   claim not result.caught.is_above(result.booked)
 
   var done = Nat.zero(), caught = Nat.zero()
-  proof ends_here(@effort, @evenings, @weights, tally_of(@effort, @held))
+  proof ends_here(@effort, @evenings, @weights, tally_of(@effort, @held, @spared))
   for colony, weight in @weights {
     invariant done.value() + carried_on(:odds, @effort, _rest.entry_list(), 0)
       == expected(:odds, @effort, @effort.colony, @evenings)
@@ -163,13 +190,14 @@ pub fn Forecast.outlook(self) -> Outlook {
     caught = caught.add(weight.mul(nat(@effort.caught(colony))))
   }
 
-  booked = @held.mul(nat(@effort.resources.places))
+  in_full = @held.mul(nat(@effort.resources.places))
 
-  // So the panic below can't happen.
-  prove caught.value() <= booked.value() by {
+  // So the panics below can't happen.
+  prove caught.value() + @spared.value() <= in_full.value() by {
     exact.catch_has_places(@effort, @effort.colony, @evenings)
   }
 
+  booked = in_full.checked_sub(@spared) else panic("more places were spared than were allowed")
   unused = booked.checked_sub(caught) else panic("more cats were caught than had places")
   Outlook {
     evenings: @evenings,

@@ -36,6 +36,52 @@ test "a cat that was caught competes for the trap only if it's still willing" {
   expect outlook_after(wary, 2).odds.exact_text() == "1"
 }
 
+test "as needed, 3 places for 5 cats become 2 once three are caught, and 1 once four are" {
+  effort = Effort {
+    colony: colony_of((7, 1), (0, 0)),
+    habits: habits((10_000, 0), (0, 0)),
+    resources: Resources { traps: 1, places: 3 },
+    goal: 5,
+    books_as_needed: true,
+  }
+
+  // The one trap catches a cat on every evening.
+  expect List.filled_by(7, evenings => outlook_after(effort, evenings).booked.exact_text())
+    == ["0", "3", "6", "9", "11", "12", "12"]
+  expect outlook_after(effort, 6).held.exact_text() == "5"
+}
+
+test "as needed, no cat is caught beyond the goal, since it would have no place" {
+  in_full = Effort {
+    colony: colony_of((2, 0), (1, 0)),
+    habits: habits((5000, 0), (5000, 0)),
+    resources: Resources { traps: 3, places: 3 },
+    goal: 1,
+  }
+
+  expect outlook_after(in_full, 1).figures() == "7/8 3/2 3 3/2"
+  expect outlook_after(Effort { ..in_full, books_as_needed: true }, 1).figures() == "7/8 7/8 1 1/8"
+}
+
+type Several = Int where 0 <= it <= 12
+
+test "booking as needed keeps the odds and the evenings, and leaves no more places unused" (
+  bold: Several,
+  shy: Several,
+  neutered: Several,
+  chances: Habits,
+  resources: Resources,
+  goal: Several,
+  evenings: Few,
+) {
+  colony = colony_of((bold + neutered, neutered), (shy, 0))
+  effort = Effort { colony, habits: chances, resources, goal }
+  in_full = outlook_after(effort, evenings)
+  as_needed = outlook_after(Effort { ..effort, books_as_needed: true }, evenings)
+  expect as_needed.odds.compare(in_full.odds) == 0 and as_needed.held.compare(in_full.held) == 0
+  expect as_needed.unused.compare(in_full.unused) <= 0
+}
+
 test "a forecast is that of following each cat" (sample: Sample, evenings: Few) {
   totals = model.follow(sample.cats(), sample.traps, sample.places, sample.goal(), evenings)
   expected = [totals.done, totals.caught, totals.booked, totals.unused].map(

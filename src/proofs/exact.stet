@@ -88,7 +88,8 @@ pub proof fn catch_has_places(effort: Effort, colony: Colony, evenings: Int) {
   if evenings > 0 {
     left = evenings - 1
     catch_has_places(effort, colony, left)
-    most = (newly_neutered(effort, colony) + effort.resources.places) * ways(effort).power(left)
+    most =
+      (newly_neutered(effort, colony) + places_booked(effort, colony)) * ways(effort).power(left)
     prove every branch in branches(effort, colony) {
       expected(:caught, effort, branch.later, left)
         <= expected(:booked, effort, branch.later, left) + most

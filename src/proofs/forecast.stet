@@ -7,8 +7,8 @@ type State = MapEntry<Colony, Nat>
 // The figures that are added up as the evenings go by, since the states don't show them.
 spec data Tally { held: Int, booked: Int }
 
-spec fn tally_of(effort: Effort, held: Nat) -> Tally {
-  Tally { held: held.value(), booked: held.value() * effort.resources.places }
+spec fn tally_of(effort: Effort, held: Nat, spared: Nat) -> Tally {
+  Tally { held: held.value(), booked: held.value() * effort.resources.places - spared.value() }
 }
 
 spec fn Tally.plus(self, other: Tally) -> Tally {
@@ -18,7 +18,7 @@ spec fn Tally.plus(self, other: Tally) -> Tally {
 // The tally once this state has held an evening too.
 spec fn Tally.with_evening(self, effort: Effort, state: State) -> Tally {
   weight = state.value.value()
-  Tally { held: @held + weight, booked: @booked + weight * effort.resources.places }
+  Tally { held: @held + weight, booked: @booked + weight * places_booked(effort, state.key) }
 }
 
 // What these states add to a figure, if the effort goes on for `left` more evenings.
