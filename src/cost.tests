@@ -59,7 +59,7 @@ test cost_of {
 }
 
 test "the evenings held are those that the model counts" (sample: Sample, evenings: Spare) {
-  totals = model.follow(sample.cats(), sample.traps, sample.places, sample.goal(), evenings)
+  totals = model.follow(sample.cats(), sample.traps, sample.booking(), sample.goal(), evenings)
   held = outlook_after(sample.effort(), evenings).held
   expect held.compare(Fraction { numerator: totals.held, denominator: totals.denominator }) == 0
 }

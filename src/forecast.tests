@@ -83,7 +83,7 @@ test "booking as needed keeps the odds and the evenings, and leaves no more plac
 }
 
 test "a forecast is that of following each cat" (sample: Sample, evenings: Few) {
-  totals = model.follow(sample.cats(), sample.traps, sample.places, sample.goal(), evenings)
+  totals = model.follow(sample.cats(), sample.traps, sample.booking(), sample.goal(), evenings)
   expected = [totals.done, totals.caught, totals.booked, totals.unused].map(
     numerator => Fraction { numerator, denominator: totals.denominator }.exact_text()
   )

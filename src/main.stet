@@ -45,6 +45,7 @@ data Options {
   shy_reenters: Percent?,  // the same once it has been caught (unchanged by default)
   traps: Span,  // traps set on each evening, or a range such as 4-10 (at least 1)
   places: Span,  // veterinary places booked for each evening, or a range (at least 1)
+  book_as_needed: Bool,  // book no more places on an evening than the goal still needs
   goal: Count?,  // unneutered cats to catch (all by default) (at least 0)
   chance: Percent = Percent { hundredths: 9000 },  // wanted chance of reaching the goal
   max_evenings: Count = count(30),  // most evenings to suggest (0 to 365)
@@ -91,6 +92,7 @@ Options is cli.Cli {
 fn Options.request(self) -> Request {
   claim fails == not (@is_within_limits() and @makes_sense())
   claim if succeeds { @has_numbers_of(result) }
+  claim if succeeds { result.effort.books_as_needed == @book_as_needed }
 
   excesses = @excesses()
   if not excesses.is_empty() { fail refusal(excesses.join("; ")) }
@@ -116,6 +118,7 @@ fn Options.request(self) -> Request {
     },
     resources: Resources { traps: @traps.range().low, places: @places.range().low },
     goal,
+    books_as_needed: @book_as_needed,
   }
 
   Request {

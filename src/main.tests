@@ -1028,3 +1028,20 @@ test "every line of a search is the model's" (question: SearchQuestion) with sce
     expect lines == question.report()
   })
 }
+
+test "--book-as-needed takes no value, and doesn't start a search" with scenarios {
+  with_tool(() => {
+    expect output_of("{rivals} --book-as-needed").starts_with("Kind  Cats")
+    expect_refusal("{rivals} --book-as-needed=2", "--book-as-needed doesn't take a value")
+  })
+}
+
+test "as needed, the largest number of places books just one for one cat" with scenarios {
+  most = Int.max_value()
+  colony = "--bold 1 --bold-enters 50 --shy 0 --shy-enters 0 --evenings 2 --book-as-needed"
+  with_tool(() => {
+    output = output_of("{colony} --traps {most} --places {most}")
+    expect output.contains("and up to 9,223,372,036,854,775,807 veterinary places.")
+    expect output.contains("Expected unused appointments: 0.75\n")
+  })
+}

@@ -57,12 +57,21 @@ pub data Totals { denominator: Nat, done: Nat, caught: Nat, booked: Nat, unused:
 // One way that the effort may have gone so far.
 data Story { cats: List<Cat>, caught: Int = 0, booked: Int = 0, unused: Int = 0, held: Int = 0 }
 
-pub fn follow(cats: [Cat], traps: Int, places: Int, goal: Int, evenings: Int) -> Totals {
-  history(cats, traps, places, goal, evenings)[evenings]
+// The number that's given as --places, and whether --book-as-needed is given too.
+pub data Booking { places: Int, is_as_needed: Bool }
+
+pub fn follow(cats: [Cat], traps: Int, booking: Booking, goal: Int, evenings: Int) -> Totals {
+  history(cats, traps, booking, goal, evenings)[evenings]
 }
 
 // Returns the totals after no evenings, one evening and so on.
-pub fn history(cats: [Cat], traps: Int, places: Int, goal: Int, evenings: Int) -> List<Totals> {
+pub fn history(
+  cats: [Cat],
+  traps: Int,
+  booking: Booking,
+  goal: Int,
+  evenings: Int,
+) -> List<Totals> {
   var stories = Map.of_pairs([(Story { cats }, Nat.from_u64(1))])
   var found: List<Totals> = [totals_of(stories, goal)]
   var seen = Map<List<Cat>, Map<List<Cat>, Nat>>()
@@ -75,6 +84,8 @@ pub fn history(cats: [Cat], traps: Int, places: Int, goal: Int, evenings: Int) -
         continue
       }
 
+      var places = booking.places
+      if booking.is_as_needed { places = min(places, goal - story.caught) }
       if not seen.has(story.cats) { seen[story.cats] = one_evening(story.cats, traps, places) }
       for later, ways in seen[story.cats] {
         caught = later.count(cat => cat.is_neutered) - story.cats.count(cat => cat.is_neutered)

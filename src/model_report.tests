@@ -31,6 +31,7 @@ pub fn Question.arguments(self) -> Text {
   text += " --chance {typed(@chance)} --max-evenings {@max_evenings}"
   if @evenings is some(evenings) { text += " --evenings {evenings}" }
   if @is_exact { text += " --exact" }
+  if @sample.books_as_needed { text += " --book-as-needed" }
   text
 }
 
@@ -97,11 +98,16 @@ pub fn Question.report(self) -> List<Text> {
 
 // Returns the totals after no evenings, one evening and so on.
 pub fn Question.history(self, traps: Int, evenings: Int) -> List<Totals> {
-  model.history(@sample.cats(), traps, @sample.places, @sample.goal(), evenings)
+  model.history(@sample.cats(), traps, @sample.booking(), @sample.goal(), evenings)
 }
 
 pub fn Question.is_enough(self, totals: Totals) -> Bool {
   times(totals.done, 10_000).compare(times(totals.denominator, @chance)) >= 0
+}
+
+pub fn Question.places_text(self) -> Text {
+  prefix = if @sample.books_as_needed { "up to " } else { "" }
+  "{prefix}{@sample.places.with_noun("veterinary place")}"
 }
 
 fn Question.heading(self) -> List<Text> {
@@ -115,11 +121,10 @@ fn Question.heading(self) -> List<Text> {
     lines.push("{kind} {group.cats} {group.neutered} {readiness}")
   }
 
-  places = @sample.places.with_noun("veterinary place")
   remaining = @sample.members.count(cat => not cat.is_neutered)
   lines.extend([
     "",
-    "Each evening: {@sample.traps.with_noun("trap")} and {places}.",
+    "Each evening: {@sample.traps.with_noun("trap")} and {@places_text()}.",
     "Goal: catch {@sample.goal()} of {remaining.with_noun("unneutered cat")}.",
     "",
   ])

@@ -49,7 +49,7 @@ pub fn SearchQuestion.report(self) -> List<Text> {
     table_lines(wanted, good) + table_lines("Plans that fall short, closest first:", short)
   chosen = (good + short)[0]
   traps = chosen.question.sample.traps.with_noun("trap")
-  places = chosen.question.sample.places.with_noun("veterinary place")
+  places = chosen.question.places_text()
   lines.extend([
     "{if good.is_empty() { "Closest" } else { "Cheapest" }} plan: {traps} and {places}.",
     "Expected evenings held: {average(chosen.totals.held, chosen.totals)}",

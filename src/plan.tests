@@ -41,7 +41,7 @@ test "the suggestion is the first that's enough in the model" (
   max_evenings = 1 + extra_evenings
   wanted = Fraction { numerator: nat(chance.hundredths), denominator: nat(10_000) }
   expected = List.filled_by(max_evenings + 1, evenings => evenings).find_where(evenings => {
-    totals = model.follow(sample.cats(), sample.traps, sample.places, sample.goal(), evenings)
+    totals = model.follow(sample.cats(), sample.traps, sample.booking(), sample.goal(), evenings)
     totals.done.mul(wanted.denominator).compare(wanted.numerator.mul(totals.denominator)) >= 0
   })
 
@@ -51,7 +51,7 @@ test "the suggestion is the first that's enough in the model" (
 }
 
 fn model_odds(sample: Sample, traps: Int, evenings: Int) -> Text {
-  totals = model.follow(sample.cats(), traps, sample.places, sample.goal(), evenings)
+  totals = model.follow(sample.cats(), traps, sample.booking(), sample.goal(), evenings)
   Fraction { numerator: totals.done, denominator: totals.denominator }.exact_text()
 }
 

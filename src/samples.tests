@@ -2,7 +2,7 @@
 import ./colony { Colony, Group }
 import ./evening { Habits, Readiness }
 import ./forecast { Effort }
-import ./model { Cat }
+import ./model { Booking, Cat }
 import ./percent { Hundredths, Percent }
 import ./traps { Resources }
 
@@ -11,7 +11,14 @@ pub type Members = List<Member> where it.size <= 5
 pub type Spare = Int where 0 <= it <= 2
 pub type Few = Int where 1 <= it <= 4
 
-pub data Sample { members: Members, habits: Habits, traps: Few, places: Few, cats_to_spare: Spare }
+pub data Sample {
+  members: Members,
+  habits: Habits,
+  traps: Few,
+  places: Few,
+  cats_to_spare: Spare,
+  books_as_needed: Bool,
+}
 
 pub fn habits(bold: (Hundredths, Hundredths), shy: (Hundredths, Hundredths)) -> Habits {
   Habits { bold: readiness(bold), shy: readiness(shy) }
@@ -41,6 +48,10 @@ pub fn Sample.colony(self) -> Colony {
 
 pub fn Sample.resources(self) -> Resources { Resources { traps: @traps, places: @places } }
 
+pub fn Sample.booking(self) -> Booking {
+  Booking { places: @places, is_as_needed: @books_as_needed }
+}
+
 pub fn Sample.cats(self) -> List<Cat> {
   @members.map(member => {
     chances = if member.is_bold { @habits.bold } else { @habits.shy }
@@ -58,5 +69,11 @@ pub fn Sample.goal(self) -> Int {
 }
 
 pub fn Sample.effort(self) -> Effort {
-  Effort { colony: @colony(), habits: @habits, resources: @resources(), goal: @goal() }
+  Effort {
+    colony: @colony(),
+    habits: @habits,
+    resources: @resources(),
+    goal: @goal(),
+    books_as_needed: @books_as_needed,
+  }
 }

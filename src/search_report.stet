@@ -1,5 +1,6 @@
 // Puts a search into words.
 import unicode
+import ./forecast { Effort }
 import ./ranking { Candidate }
 import ./report
 import ./search { Search }
@@ -13,7 +14,7 @@ pub fn text(search: Search, is_exact: Bool) -> Text {
   }
 
   chosen = search.ranked[0]
-  sections.push(choice(chosen))
+  sections.push(choice(chosen, search.request.effort))
   sections.push(report.text(search.request, search.plan, is_exact))
   exact_cost = if is_exact { "  Expected cost: {chosen.cost.exact_text()}\n" } else { "" }
   sections.join("\n") + exact_cost
@@ -39,10 +40,10 @@ fn row(candidate: Candidate) -> List<Text> {
   ]
 }
 
-fn choice(chosen: Candidate) -> Text {
+fn choice(chosen: Candidate, effort: Effort) -> Text {
   merit = if chosen.qualifies { "Cheapest" } else { "Closest" }
   """
-    {merit} plan: {report.resources_text(chosen.resources)}.
+    {merit} plan: {report.resources_text(effort)}.
       Expected evenings held: {chosen.outlook.held.decimal_text()}
       Expected cost: {chosen.cost.decimal_text()}
 

@@ -12,6 +12,7 @@ expect_text "at most 200"
 expect_text "(0 to 365)"
 expect_text "Any range or cost starts a search"
 expect_text "up to 100 plans"
+expect_text "--book-as-needed"
 
 code=0
 "$PROGRAM" --bold many --bold-enters 60 --shy 1 --shy-enters 20 --traps 1 --places 1 \
