@@ -38,7 +38,7 @@ pub data Prices {
 
 // Returns the expected total of the three costs.
 pub fn Prices.total(self, resources: Resources, outlook: Outlook) -> Fraction {
-  proved require outlook.unused.denominator == outlook.held.denominator
+  proved require outlook.unused.denominator.value() == outlook.held.denominator.value()
   claim @is_total(result, resources, outlook)
 
   for_traps = @trap.times(outlook.held.denominator.mul(nat(resources.traps)))

@@ -8,6 +8,7 @@ import ./colony { Colony }
 import ./evening { Evening, Outcome }
 import ./forecast { Effort }
 import ./fraction { Fraction }
+import ./traps { AtLeastOne }
 
 pub type Figure = odds | caught | held | booked
 
@@ -92,6 +93,7 @@ pub spec fn branches(effort: Effort, colony: Colony) -> [Branch] {
       <= places_booked(effort, colony)
   }
 
+  if has_reached_goal(effort, colony) { return [] }
   evening = evening_of(effort) else return []
   outcomes = outcomes_of(evening, colony, places_booked(effort, colony)) else return []
   outcomes.map(outcome => branch_of(colony, outcome))
@@ -107,6 +109,6 @@ pub fn evening_of(effort: Effort) -> Evening? {
   Evening(effort.colony, effort.habits, effort.resources)
 }
 
-pub fn outcomes_of(evening: Evening, colony: Colony, places: Int) -> List<Outcome>? {
+pub fn outcomes_of(evening: Evening, colony: Colony, places: AtLeastOne) -> List<Outcome>? {
   evening.outcomes(colony, places)
 }

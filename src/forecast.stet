@@ -45,12 +45,20 @@ pub type Forecast {
   evening: Evening,
   weights: Map<Colony, Nat>,  // Only has the states that can happen.
   held: Nat,                  // The average number of evenings held so far.
-  spared: Nat,                // The average number of places that they did without.
+  spared: Nat,                // The average number of places not booked on those evenings.
   denominator: Nat,           // Of `weights`, `held` and `spared`.
   known_outcomes: Map<Colony, List<Outcome>> = Map(),
 }
   claim @evening.resources == @effort.resources
   claim every colony, _ in @weights { can_follow(colony, @effort, @evenings) }
+
+  // If places are booked as needed, a cat beyond the goal would have none, so none is ever caught.
+  claim every colony, _ in @weights {
+    if @effort.books_as_needed {
+      exact.newly_neutered(@effort, colony) <= max(@effort.goal, 0)
+    }
+  }
+
   claim every colony, outcomes in @known_outcomes {
     every outcome in outcomes {
       is_possible(outcome.caught, colony, @effort.resources.traps, places_booked(@effort, colony))
@@ -60,7 +68,8 @@ pub type Forecast {
   // What's kept from one evening to the next belongs to this effort, and is never stale.
   claim exact.evening_of(@effort) == some(@evening)
   claim every colony, outcomes in @known_outcomes {
-    exact.outcomes_of(@evening, colony, places_booked(@effort, colony)) == some(outcomes)
+    not exact.has_reached_goal(@effort, colony)
+      and exact.outcomes_of(@evening, colony, places_booked(@effort, colony)) == some(outcomes)
   }
 
   claim @evenings >= 0 and @denominator.value() == ways(@effort).power(@evenings)

@@ -104,6 +104,9 @@ pub proof fn catch_has_places(effort: Effort, colony: Colony, evenings: Int) {
       later => expected(:booked, effort, later, left),
       most,
     )
+
+    // Stating this apart keeps the proof quick.
+    prove most * branches(effort, colony).sum(branch => branch.weight) <= most * ways(effort)
   }
 }
 
