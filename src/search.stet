@@ -48,7 +48,10 @@ pub fn Search.new(request: Request, choices: Choices) -> Search {
       ranked.count(candidate => candidate.resources == listed) == plans[..at].count_of(listed)
     }
 
+    // Each plan goes in with its own figures.
     invariant every candidate in ranked { is_accurate(candidate, request, choices.prices) }
+
+    // The list is in order after each one, so it needs no sorting at the end.
     invariant is_ranked(ranked)
     invariant if leader is some(first) {
       ranked.size > 0
@@ -85,6 +88,7 @@ fn Choices.all(self) -> List<Resources> {
 
   var found = List<Resources>()
   for traps in @traps.low..=@traps.high {
+    // Every plan with fewer traps has been listed.
     invariant @has_all_before(found, traps, @places.low)
 
     for places in @places.low..=@places.high {
