@@ -22,13 +22,11 @@ None.
 11. Every plan in the ranges is listed once, with the figures that a run of that plan alone gives.
 12. Costs are exact before they're rounded.
 13. With `--book-as-needed`, no evening books more places than the goal still needs, or more than
-    `--places`.
+    `--places`. So by rule 3, no cat beyond the goal is caught.
 14. The places booked and unused are exact before they're rounded.
 
 ## Other rules
 - Places are booked for each evening, and an unused one doesn't carry over.
-- With `--book-as-needed`, the empty traps are closed once that evening's own places are filled. So
-  no cat beyond the goal is caught, even if the colony has more that are unneutered.
 - If the goal is reached early, the neighbors finish that evening and book no more, so the evenings
   after it add no unused appointments.
 - Only a cat's first capture changes its readiness. One that's already neutered counts as having

@@ -47,6 +47,7 @@ caught. The 4 shy cats go from 30% to 5%. It prints:
 | `--bold-enters`, `--shy-enters` | Chance that an unneutered cat tries a trap on an evening | required |
 | `--bold-reenters`, `--shy-reenters` | The same for a cat that has been caught and neutered | no change |
 | `--traps`, `--places` | Traps and veterinary places for each evening, or a range such as `4-10` | required |
+| `--book-as-needed` | Book no more places on an evening than the goal still needs | every evening books `--places` |
 | `--goal` | Unneutered cats to catch | all of them |
 | `--chance` | Wanted chance of reaching the goal | 90 |
 | `--max-evenings` | Most evenings to suggest, up to 365 | 30 |
@@ -62,7 +63,7 @@ with up to two decimals too.
 ## What it assumes
 - Each evening, every cat decides for itself whether to try a trap. Those that do arrive in a random
   order, and each takes a free trap for the rest of the evening.
-- Once there's an unneutered cat for every veterinary place, the empty traps are closed.
+- Once there's an unneutered cat for every place booked that evening, the empty traps are closed.
 - Every cat is back by the next trapping evening, and those that were caught are neutered.
 - No more evenings are held or booked once the goal is reached. Another evening comes with its own
   places, and another trap is there on every evening.
@@ -70,6 +71,24 @@ with up to two decimals too.
 The cats and places in the table are averages of the totals so far, rounded to the nearest hundredth.
 Odds are rounded down, so 100.00% means certain, and tiny odds are shown as <0.01%. The suggestion
 and the comparison use the exact odds, which are only as good as the chances that you enter.
+
+## Booking only what's needed
+With `--book-as-needed`, each evening books `--places`, or as many places as the goal still needs at
+the start of that evening, whichever is fewer. With 3 places and 5 cats to catch, an evening books 3
+while no more than two have been caught, 2 once three have, and 1 once four have. The first evening
+follows this too, and so do the comparison's extra evening and its plan with one more trap.
+
+The places booked and unused go by these bookings. In the first example, the unused appointments
+fall from 7.30 to 5.45, and the report says:
+
+    Each evening: 4 traps and up to 2 veterinary places.
+
+The odds of the goal stay the same. But a cat beyond the goal has no place and isn't caught, so the
+cats caught can be fewer if `--goal` isn't all of them. In that example they fall from 3.85 to 3.80.
+
+The option doesn't start a search. In one, it applies to every plan, and the costs and the ranking
+follow from it. An evening that's held costs the same however few places it books. The "Places"
+column shows each plan's number from `--places`, and the chosen plan's line says "up to" as well.
 
 ## Another trap or another evening
 The one that gives the higher exact odds of the goal helps more. If the odds with each are exactly
@@ -140,12 +159,14 @@ evenings take a minute and a half.
 **Proved,** for runs that finish:
 - In each way of filling the traps that's counted, they hold no more cats than came, and no more
   than there are traps. No possible way is missing from the list of them.
-- No evening catches more unneutered cats than remain, or than there are places.
+- No evening catches more unneutered cats than remain, or than there are places booked for it.
+- Every evening that's held books `--places`, or with `--book-as-needed`, what the goal still needs
+  if that's fewer. With the option, no cat beyond the goal is caught.
 - However the evenings go, the numbers of bold and shy cats never change.
-- Given the odds of each catch on one evening, a plan's odds, cats caught, places booked and places
-  unused are exact for every number of evenings. They're for the colony, chances, traps, places and
-  goal that the plan was given, and each row of the table has them rounded. src/exact.stet defines
-  them, by going through every way that the evenings can go.
+- Given the odds of each catch on one evening, a plan's odds, cats caught, evenings held, places
+  booked and places unused are exact for every number of evenings. They're for the colony, chances,
+  traps, places, way of booking and goal that the plan was given, and each row of the table has its
+  figures rounded. src/exact.stet defines them, by going through every way that the evenings can go.
 - The suggestion is the fewest evenings whose odds reach the chance, and there's none only if every
   number within the limit falls short.
 - The verdict agrees with three odds: the plan's, the plan's with one more trap, and the plan's with
@@ -157,15 +178,14 @@ evenings take a minute and a half.
 - A search ranks every plan in the ranges once, and no other. Each has the evenings that it would
   have alone, and qualifies just when its odds reach the chance. Given the odds of each catch on one
   evening, its odds, cats caught and places unused are exact, as they are when it's run alone.
-- Given those figures, each plan's cost is exact. The evenings held are taken to be the places
-  booked, divided by the places for one evening.
+- Given those figures, and its evenings held, each plan's cost is exact.
 - The plans are ranked by the rules above, and the first is chosen. No qualifying plan costs less
   than it, and it falls short only if they all do.
 - No plan is worked out for more than 200 cats, or with `--evenings` or `--max-evenings` above 365,
   and no search for more than 100 plans. Options that have been read are refused only if they're
   beyond the limits, or have more neutered cats than cats, or a goal above the unneutered ones.
-  Otherwise the plan gets their numbers of cats, evenings, traps and places unchanged, and a search
-  gets their ranges and costs.
+  Otherwise the plan gets their numbers of cats, evenings, traps and places unchanged, and their way
+  of booking. A search gets their ranges and costs.
 - The odds never fall as evenings are added.
 - Odds that are written as a percentage are rounded down to a hundredth, or are <0.01% if they're
   that small but not zero. Averages are rounded to the nearest hundredth.
@@ -179,8 +199,10 @@ didn't, the command would stop without a report. Two more rules are proved from 
 **Only tested:**
 - The odds of each catch on one evening, which is where the proofs start. They have to equal those
   of a model that follows each cat, for up to five cats, and of one that keeps a tally, for
-  generated colonies of up to 14 and a fixed one of 20. Whole forecasts are also compared with a
-  simulation of 18 cats and a formula for 100.
+  generated colonies of up to 14 and a fixed one of 20. That includes evenings that book fewer than
+  `--places`. Whole forecasts are also compared with a simulation of 18 cats and a formula for 100.
+- That `--book-as-needed` keeps the odds of the goal and the evenings held, and leaves no more
+  places unused, for generated colonies of up to 36 cats.
 - Reading the options, their defaults, which of them start a search, and a refusal's message and
   exit code, with numbers of up to 100,001 digits. Reading includes refusing a cost that breaks the
   rules, and a range that runs backward, lacks an end or starts below 1.
