@@ -156,56 +156,57 @@ about as long as its plans would one by one, and often half that: 100 plans for 
 evenings take a minute and a half.
 
 ## How it's checked
-**Proved,** for runs that finish:
-- In each way of filling the traps that's counted, they hold no more cats than came, and no more
-  than there are traps. No possible way is missing from the list of them.
-- No evening catches more unneutered cats than remain, or than there are places booked for it.
+The odds of each catch on a single evening are only tested. The proofs start from those odds, so
+"exact" below means exact if they're right. The proofs are about runs that finish.
+
+**Proved:**
+- An evening catches no more unneutered cats than remain, than there are traps, or than there are
+  places booked for it.
+- Every way that the traps can fill is considered. In none do they hold more cats than came, or more
+  than there are traps.
 - Every evening that's held books `--places`, or with `--book-as-needed`, what the goal still needs
   if that's fewer. With the option, no cat beyond the goal is caught.
-- However the evenings go, the numbers of bold and shy cats never change.
-- Given the odds of each catch on one evening, a plan's odds, cats caught, evenings held, places
-  booked and places unused are exact for every number of evenings. They're for the colony, chances,
-  traps, places, way of booking and goal that the plan was given, and each row of the table has its
-  figures rounded. src/exact.stet defines them, by going through every way that the evenings can go.
-- The suggestion is the fewest evenings whose odds reach the chance, and there's none only if every
-  number within the limit falls short.
-- The verdict agrees with three odds: the plan's, the plan's with one more trap, and the plan's with
-  one more evening. (At the largest number of traps that can be typed, which is more than there can
-  be cats, no trap is added.)
-- The catches are compared just when the odds with one more trap and with one more evening are both
-  exactly zero. The plan's own odds are then zero too, so no addition that helps is hidden. Given the
-  odds of each catch on one evening, the three catches are exact, and their verdict agrees with them.
-- A search ranks every plan in the ranges once, and no other. Each has the evenings that it would
-  have alone, and qualifies just when its odds reach the chance. Given the odds of each catch on one
-  evening, its odds, cats caught and places unused are exact, as they are when it's run alone.
-- Given those figures, and its evenings held, each plan's cost is exact.
-- The plans are ranked by the rules above, and the first is chosen. No qualifying plan costs less
-  than it, and it falls short only if they all do.
-- No plan is worked out for more than 200 cats, or with `--evenings` or `--max-evenings` above 365,
-  and no search for more than 100 plans. Options that have been read are refused only if they're
-  beyond the limits, or have more neutered cats than cats, or a goal above the unneutered ones.
-  Otherwise the plan gets their numbers of cats, evenings, traps and places unchanged, and their way
-  of booking. A search gets their ranges and costs.
+- The numbers of bold and shy cats never change.
+- A plan's odds, cats caught, evenings held, places booked and places unused are exact, for every
+  number of evenings. src/exact.stet defines them.
+- Those figures are rounded correctly: odds down to a hundredth of a percent, or to <0.01% if they're
+  that small but not zero, and averages to the nearest hundredth.
 - The odds never fall as evenings are added.
-- Odds that are written as a percentage are rounded down to a hundredth, or are <0.01% if they're
-  that small but not zero. Averages are rounded to the nearest hundredth.
+- The suggestion is the fewest evenings whose odds reach the chance. There's none only if every
+  number within the limit falls short.
+- Whether another trap or another evening helps more is decided correctly, from the exact odds of the
+  plan as it is and with each addition.
+- The cats caught are compared too just when the odds with each addition are exactly zero, so that
+  never hides a chance of the goal. That comparison is decided correctly, from exact figures.
+- A search ranks every plan in the ranges once, and no other. Each has the evenings and the exact
+  figures that it would have alone, and qualifies just when its odds reach the chance.
+- Each plan's cost is exact.
+- Plans are ranked as "Choosing the traps and places" says, and the first is chosen. No qualifying
+  plan costs less, and a plan that falls short is chosen only if all do.
+- Nothing is worked out for more than 200 cats, for `--evenings` or `--max-evenings` above 365, or
+  for more than 100 plans.
+- If each option is valid by itself, a command is refused only for being beyond the limits, or for
+  having more neutered cats than cats, or a goal above the unneutered ones.
+- Once they've been read, your numbers of cats, evenings, traps and places are used unchanged, and so
+  are your goal, costs and way of booking. For your percentages, that's only tested.
 
 **Checked on every run:** the odds of each evening's possible catches add up to exactly one. If they
 didn't, the command would stop without a report. Two more rules are proved from that check:
 - A plan's odds are between 0 and 1.
-- The expected catch is within the expected places booked, so the unused appointments are never
-  negative. The code has a panic for that case, which is proved to be out of reach.
+- The expected unused appointments are never negative.
 
 **Only tested:**
-- The odds of each catch on one evening, which is where the proofs start. They have to equal those
-  of a model that follows each cat, for up to five cats, and of one that keeps a tally, for
-  generated colonies of up to 14 and a fixed one of 20. That includes evenings that book fewer than
-  `--places`. Whole forecasts are also compared with a simulation of 18 cats and a formula for 100.
+- The odds of each catch on one evening. They have to equal those of a model that follows each cat,
+  for up to five cats, and of one that keeps a tally, for generated colonies of up to 14 and a fixed
+  one of 20. That includes evenings that book fewer than `--places`. Whole forecasts are also
+  compared with a simulation of 18 cats and a formula for 100.
 - That `--book-as-needed` keeps the odds of the goal and the evenings held, and leaves no more
   places unused, for generated colonies of up to 36 cats.
 - Reading the options, their defaults, which of them start a search, and a refusal's message and
-  exit code, with numbers of up to 100,001 digits. Reading includes refusing a cost that breaks the
-  rules, and a range that runs backward, lacks an end or starts below 1.
+  exit code, with numbers of up to 100,001 digits. Reading includes refusing an option that isn't
+  valid by itself, such as a negative count, a cost with three decimals or a range that runs backward.
+- That `--chance` and each kind's `--…-enters` and `--…-reenters` are used unchanged, and for the
+  right cats.
 - The report's words for the suggestion and the verdicts, when it says that a difference is too small
   to show, which figure goes where, how far the table runs, and the lowest terms that `--exact`
   prints. For generated options with up to five cats, every line has to match a report that's
@@ -213,6 +214,6 @@ didn't, the command would stop without a report. Two more rules are proved from 
 - How a search is printed: its tables, its words, and that the report after them is the chosen
   plan's. For generated searches with up to five cats and 16 plans, every line has to match the
   cat-by-cat model, which counts the evenings held for itself.
-- That memory grows no faster than the evenings, for up to 1,000 of them, which is more than the
-  command accepts.
+- That small colonies take little memory, even over more evenings than the command accepts. Large
+  ones can take hundreds of megabytes.
 - That a run finishes without a panic.
