@@ -42,3 +42,40 @@ These follow the tickets, and README.md names them, but each could hurt a user.
    mention that, and nor did the ticket. Should `--help`?
 
        --bold 10 --bold-enters 80 --shy 0 --shy-enters 0 --traps 4 --places 4 --goal 5
+
+## 2027-01-09, second review, at 278c5f1
+**No bug found.** This one looked at large colonies, long runs and times.
+
+### What was tried
+- **Exact fractions for 23 to 200 cats.** For 597 random commands, every fraction of `--exact`
+  matched an independent model, which integrates over the cats' arrival times, modulo a 61-bit
+  prime. 124 were searches, where the chosen plan and its cost were checked, and 316 had
+  `--book-as-needed`. Three more, each with 200 cats and 18 or more traps, were stopped after a minute.
+- **The runs that the first review left out or stopped.** These four finished, and their fractions
+  matched too. The machine was busy, so the times are rough.
+
+  | Cats | Unneutered | Traps | Places | Evenings | Minutes | MB |
+  |-|-|-|-|-|-|-|
+  | 200 | 100 | 6 | 4 | 365 | 62 | 770 |
+  | 200 | 100 | 4-8 | 2-5, as needed | 30 | 11 | 140 |
+  | 200 | 100 | 20 | 20 | 30 | 8 | 460 |
+  | 100 | 100 | 100 | 100 | up to 30 | 7 | 640 |
+
+- **The tickets' promises about speed.** Four searches of 16 to 100 plans, for 40 to 200 cats, were
+  quicker than their plans one by one, and each row had the evenings, odds, cats and unused places
+  of its plan alone. Four ordinary reports were the same, and as quick, as in the builds from before
+  searches and before `--book-as-needed`. `--exact` added a second or two at most where it was timed.
+- **Printing.** A report of 500 KB came out whole through a stalled pipe, blocking or not, on a narrow
+  terminal, and with a Turkish locale set or an empty environment. Ctrl-C stops a long run at once.
+
+### For the owner to decide
+The first review's three points are still open, and this adds to its second.
+
+1. **Even a plan for one evening can take gigabytes.** This had printed nothing when it was stopped
+   after 40 minutes, at 3.2 GB and still growing. With 20 traps and 20 places it takes 44 seconds.
+   It isn't counted as a bug, since the ticket on limits accepts very slow runs near them, and few
+   will borrow 200 traps. But README.md speaks only of "hundreds of megabytes". Should it warn of
+   gigabytes, or should such a run be made cheaper?
+
+       --bold 120 --bold-enters 60 --bold-reenters 85 --shy 80 --shy-enters 20 --shy-reenters 5
+       --traps 200 --places 200 --max-evenings 1 --exact
