@@ -58,3 +58,10 @@ code=0
 [ "$code" = 2 ]
 [ ! -s report ]
 expect_text "--traps and --places make more than the limit of 100 plans"
+
+# Seven traps too many would cost 1400 more, and add nothing that shows.
+"$PROGRAM" --bold 18 --bold-neutered 14 --bold-enters 65 --bold-reenters 50 \
+  --shy 9 --shy-neutered 2 --shy-enters 20 --shy-reenters 5 --traps 10-25 --places 2-6 \
+  --evenings 10 --trap-cost 200 --unused-cost 100 > out
+expect_text "Expected cost: 9359.92"
+expect_text "Almost as close for less: 18 traps and 6 veterinary places, at 7960.01."
