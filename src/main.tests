@@ -3,6 +3,8 @@ import big
 import server/scenarios { CommandResult, run_command }
 import ./model_report { Question }
 import ./model_search { SearchQuestion }
+import ./percent { Hundredths }
+import ./samples { Sample, habits }
 
 fn with_tool(scene: fn()) { scenarios.run(main, autostart: false, scene) }
 
@@ -1022,11 +1024,13 @@ test "costs that print alike are ranked by their exact values" with scenarios {
   with_tool(() => { expect output_of(arguments) == expected })
 }
 
+fn expect_model_search(question: SearchQuestion) {
+  lines = output_of(question.arguments()).lines().map(line => line.words().list().join(" "))
+  expect lines == question.report()
+}
+
 test "every line of a search is the model's" (question: SearchQuestion) with scenarios {
-  with_tool(() => {
-    lines = output_of(question.arguments()).lines().map(line => line.words().list().join(" "))
-    expect lines == question.report()
-  })
+  with_tool(() => expect_model_search(question))
 }
 
 test "--book-as-needed takes no value, and doesn't start a search" with scenarios {
@@ -1394,8 +1398,7 @@ test "the cheapest plan that prints like the closest one is pointed out" with sc
   })
 }
 
-test "a plan is only almost as close if its cats caught print alike too"
-    with scenarios {
+test "a plan is only almost as close if its cats caught print alike too" with scenarios {
   arguments = "--bold 8 --bold-neutered 6 --bold-enters 60 --bold-reenters 80 --shy 4 "
     + "--shy-neutered 1 --shy-enters 30 --shy-reenters 5 --traps 6-12 --places 1-2 --evenings 2 "
     + "--max-evenings 2 --trap-cost 200 --unused-cost 100 --book-as-needed"
@@ -1590,4 +1593,32 @@ test "a plan whose lower cost prints the same isn't pointed out" with scenarios 
 
     """
   with_tool(() => { expect output_of(arguments) == expected })
+}
+
+// How often the cats come. Near either end, another trap or place adds too little to show.
+table Eagerness | hundredths: Hundredths {
+  hardly_ever   | 1
+  seldom        | 300
+  mostly        | 9500
+  nearly_always | 9999
+}
+
+test "every line of a search is the model's when plans print alike" (
+  drawn: SearchQuestion,
+  bold: Eagerness,
+  shy: Eagerness,
+  neutered: Eagerness,
+) with scenarios {
+  sample = Sample {
+    ..drawn.question.sample,
+    habits: habits((bold.hundredths, neutered.hundredths), (shy.hundredths, neutered.hundredths)),
+    cats_to_spare: 0,
+  }
+
+  question = SearchQuestion {
+    ..drawn,
+    question: Question { ..drawn.question, sample, chance: 10_000, max_evenings: 3 },
+  }
+
+  with_tool(() => expect_model_search(question))
 }

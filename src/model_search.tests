@@ -48,15 +48,14 @@ pub fn SearchQuestion.report(self) -> List<Text> {
   var lines =
     table_lines(wanted, good) + table_lines("Plans that fall short, closest first:", short)
   chosen = (good + short)[0]
-  traps = chosen.question.sample.traps.with_noun("trap")
-  places = chosen.question.places_text()
   lines.extend([
-    "{if good.is_empty() { "Closest" } else { "Cheapest" }} plan: {traps} and {places}.",
+    "{if good.is_empty() { "Closest" } else { "Cheapest" }} plan: {chosen.name()}.",
     "Expected evenings held: {average(chosen.totals.held, chosen.totals)}",
-    "Expected cost: {average(chosen.cost, in_hundredths(chosen.totals))}",
-    "",
+    "Expected cost: {chosen.cost_text()}",
   ])
 
+  if good.is_empty() { lines.extend(almost_as_close_lines(short)) }
+  lines.push("")
   lines.extend(chosen.question.report())
   if @question.is_exact {
     lines.push("Expected cost: {exact(chosen.cost, in_hundredths(chosen.totals))}")
@@ -85,6 +84,22 @@ fn SearchQuestion.run(self, traps: Few, places: Few) -> Run {
   Run { question, evenings, totals, qualifies: question.is_enough(totals), cost }
 }
 
+fn Run.name(self) -> Text {
+  "{@question.sample.traps.with_noun("trap")} and {@question.places_text()}"
+}
+
+fn Run.cost_text(self) -> Text { average(@cost, in_hundredths(@totals)) }
+
+fn Run.closeness_text(self) -> Text { "{odds(@totals)} {average(@totals.caught, @totals)}" }
+
+// The runs are in the table's order, so the first is the closest.
+fn almost_as_close_lines(short: [Run]) -> List<Text> {
+  var alike = short.filter(run => run.closeness_text() == short[0].closeness_text())
+  alike.sort_with((a, b) => is_more(b, a, run => run.cost))
+  if alike[0].cost_text() == short[0].cost_text() { return [] }
+  ["Almost as close for less: {alike[0].name()}, at {alike[0].cost_text()}."]
+}
+
 fn is_more(a: Run, b: Run, figure: fn(Run) -> Nat) -> Bool {
   figure(a).mul(b.totals.denominator).compare(figure(b).mul(a.totals.denominator)) > 0
 }
@@ -100,7 +115,7 @@ fn table_lines(heading: Str, runs: [Run]) -> List<Text> {
   for run in runs {
     plan = "{run.question.sample.traps} {run.question.sample.places} {run.evenings}"
     cats = "{average(run.totals.caught, run.totals)} {average(run.totals.unused, run.totals)}"
-    lines.push("{plan} {odds(run.totals)} {cats} {average(run.cost, in_hundredths(run.totals))}")
+    lines.push("{plan} {odds(run.totals)} {cats} {run.cost_text()}")
   }
 
   lines.push("")
