@@ -24,6 +24,8 @@ None.
 13. With `--book-as-needed`, no evening books more places than the goal still needs, or more than
     `--places`. So by rule 3, no cat beyond the goal is caught.
 14. The places booked and unused are exact before they're rounded.
+15. A plan that's called almost as close prints the chosen plan's odds and cats caught, at a lower
+    cost, and no such plan costs less. If the "Closest plan" has one, we're always told.
 
 ## Other rules
 - Places are booked for each evening, and an unused one doesn't carry over.
@@ -57,4 +59,5 @@ None.
 - A cost's decimals are counted as they're typed, so `1.500` is refused, since in Turkey that's how
   1500 is written. A cost has no exponent.
 - A search's table with no plans is left out, with its heading. Its tables and costs have no
-  thousands separators, but the line that names the chosen plan has them, as "Each evening:" does.
+  thousands separators, but the traps and places of the chosen plan's line and of "Almost as close
+  for less" have them, as "Each evening:" does.

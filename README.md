@@ -141,6 +141,18 @@ lowest cost. Remaining ties go to fewer traps, then fewer places. The exact figu
 two that print alike may not tie. The first row is the chosen plan. If none qualifies, it's called
 the "Closest plan", and the exit code is still 0. `--exact` ends with its cost as a fraction.
 
+The closest plan can cost far more for a gain that's too small to show. So of the plans whose odds and
+cats caught both print just like its own, the search finds the one with the lowest exact cost, or the
+first in the table if several tie. If that cost prints lower, the block gets one more line:
+
+    Closest plan: 12 traps and 5 veterinary places.
+      Expected evenings held: 5.78
+      Expected cost: 4787.56
+      Almost as close for less: 8 traps and 1 veterinary place, at 1944.93.
+
+The report that follows is still the closest plan's. A "Cheapest plan" never gets this line, and
+`--exact` adds nothing for it.
+
 ## Limits
 A colony can have at most 200 cats, counting both kinds, neutered or not. `--evenings` and
 `--max-evenings` can be at most 365, though the comparison's extra evening may be the 366th. A search

@@ -62,8 +62,17 @@ pub fn Fraction.percent_text(self) -> Text {
 pub fn Fraction.decimal_text(self) -> Text {
   claim shows_average(result, @numerator.value(), @denominator.value())
 
-  with_two_places(@rounded_down(200).add(nat(1)).shr(1))
+  with_two_places(@nearest_hundredths())
 }
+
+// True if this is less than `other` even when both are rounded as `decimal_text` rounds them.
+pub fn Fraction.prints_below(self, other: Fraction) -> Bool {
+  claim result == (@shown() < other.shown())
+
+  @nearest_hundredths().compare(other.nearest_hundredths()) < 0
+}
+
+fn Fraction.nearest_hundredths(self) -> Nat { @rounded_down(200).add(nat(1)).shr(1) }
 
 // Returns the fraction in lowest terms, as in "3/8", or a whole number by itself.
 pub fn Fraction.exact_text(self) -> Text {
@@ -89,6 +98,11 @@ pub spec fn shows_odds(text: [u8], numerator: Int, denominator: Int) -> Bool {
 // True if the text is this average, to the nearest hundredth.
 pub spec fn shows_average(text: [u8], numerator: Int, denominator: Int) -> Bool {
   denominator > 0 and reads_as(text, (numerator * 200 / denominator + 1) / 2)
+}
+
+// The hundredths that `decimal_text` shows.
+pub spec fn Fraction.shown(self) -> Int {
+  (@numerator.value() * 200 / @denominator.value() + 1) / 2
 }
 
 // True if the text is digits, a point and two more digits, and means this many hundredths.

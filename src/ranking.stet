@@ -1,4 +1,5 @@
-// Puts the plans of a search in order, by their exact figures.
+// Puts the plans of a search in order, by their exact figures, and finds one that's almost as close
+// as the first for less.
 part proofs/ranking
 
 import ./forecast { Outlook }
@@ -44,6 +45,27 @@ pub fn insert(edit ranked: List<Candidate>, take candidate: Candidate) -> Int {
   proof fits_at(ranked, candidate, place)
   ranked.insert(place, candidate)
   place
+}
+
+// If the first plan falls short, returns the cheapest one whose odds and cats caught print like its
+// own, so long as that one's cost prints lower.
+pub fn almost_as_close(ranked: [Candidate]) -> Candidate? {
+  require ranked.size > 0
+
+  chosen = ranked[0]
+  if chosen.qualifies { return none }
+
+  var cheapest = 0
+  for at, other in ranked {
+    if other.prints_like(chosen) and other.cost.compare(ranked[cheapest].cost) < 0 { cheapest = at }
+  }
+
+  if ranked[cheapest].cost.prints_below(chosen.cost) { ranked[cheapest] } else { none }
+}
+
+fn Candidate.prints_like(self, other: Candidate) -> Bool {
+  @outlook.odds.percent_text() == other.outlook.odds.percent_text()
+    and @outlook.caught.decimal_text() == other.outlook.caught.decimal_text()
 }
 
 fn Candidate.goes_before(self, other: Candidate) -> Bool {

@@ -62,3 +62,47 @@ test "the ranking doesn't depend on the order that the plans come in" {
 
   expect ranked == best_first()
 }
+
+// A plan that falls short, with figures in millionths.
+fn short(traps: AtLeastOne, odds: Int, caught: Int, cost: Int) -> Candidate {
+  scale = 1_000_000_000_000
+  Candidate {
+    ..candidate(false, odds * scale, caught * scale, cost * scale, 1, 1),
+    resources: Resources { traps, places: 1 },
+  }
+}
+
+// Returns the traps of the plan that's almost as close, counting from 1 in the table's order.
+fn almost_as_close_among(figures: List<(Int, Int, Int)>) -> Int? {
+  ranked = List.filled_by(figures.size, at => {
+    (odds, caught, cost) = figures[at]
+    short(at + 1, odds, caught, cost)
+  })
+
+  almost_as_close(ranked)?.resources.traps
+}
+
+test almost_as_close_among {
+  [(199, 0, 90_000)]                                     => none
+
+  // The odds are rounded down, and <0.01% isn't 0.00%.
+  [(199, 0, 90_000), (100, 0, 50_000), (99, 0, 0)]       => 2
+  [(99, 0, 90_000), (1, 0, 50_000), (0, 0, 0)]           => 2
+
+  // The cats are rounded to the nearest, and a plan that prints more isn't alike either.
+  [(0, 14_999, 90_000), (0, 5000, 50_000), (0, 4999, 0)] => 2
+  [(9, 5000, 90_000), (8, 15_000, 0), (7, 5000, 50_000)] => 3
+
+  // The cost has to print lower, however small or large the exact saving is.
+  [(9, 0, 15_000), (8, 0, 14_999)]                       => 2
+  [(9, 0, 14_999), (8, 0, 5000)]                         => none
+  [(9, 0, 5000), (8, 0, 90_000)]                         => none
+
+  // The lowest exact cost wins, and of those that tie, the first.
+  [(9, 0, 90_000), (8, 0, 2), (7, 0, 1), (6, 0, 1)]      => 3
+}
+
+test "a plan that qualifies has none that's almost as close" {
+  ranked = [Candidate { ..short(2, 9, 0, 90_000), qualifies: true }, short(1, 8, 0, 0)]
+  expect almost_as_close(ranked) is none
+}

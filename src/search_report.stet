@@ -14,7 +14,7 @@ pub fn text(search: Search, is_exact: Bool) -> Text {
   }
 
   chosen = search.ranked[0]
-  sections.push(choice(chosen, search.request.effort))
+  sections.push(choice(chosen, search.request.effort) + saving(search))
   sections.push(report.text(search.request, search.plan, is_exact))
   exact_cost = if is_exact { "  Expected cost: {chosen.cost.exact_text()}\n" } else { "" }
   sections.join("\n") + exact_cost
@@ -48,4 +48,11 @@ fn choice(chosen: Candidate, effort: Effort) -> Text {
       Expected cost: {chosen.cost.decimal_text()}
 
     """
+}
+
+// Returns a line for a plan that's almost as close for less, and otherwise nothing.
+fn saving(search: Search) -> Text {
+  other = ranking.almost_as_close(search.ranked) else return ""
+  resources = report.resources_text(Effort { ..search.request.effort, resources: other.resources })
+  "  Almost as close for less: {resources}, at {other.cost.decimal_text()}.\n"
 }
