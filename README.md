@@ -195,6 +195,9 @@ The odds of each catch on a single evening are only tested. The proofs start fro
 - Each plan's cost is exact.
 - Plans are ranked as "Choosing the traps and places" says, and the first is chosen. No qualifying
   plan costs less, and a plan that falls short is chosen only if all do.
+- A plan is found to be almost as close just when the chosen one falls short, and another prints the
+  same odds and cats caught and a lower cost. The one that's found does so, no such plan costs less,
+  and it's the first of any that tie. Putting it into its line is only tested.
 - Nothing is worked out for more than 200 cats, for `--evenings` or `--max-evenings` above 365, or
   for more than 100 plans.
 - If each option is valid by itself, a command is refused only for being beyond the limits, or for
@@ -223,9 +226,9 @@ didn't, the command would stop without a report. Two more rules are proved from 
   to show, which figure goes where, how far the table runs, and the lowest terms that `--exact`
   prints. For generated options with up to five cats, every line has to match a report that's
   written from the cat-by-cat model.
-- How a search is printed: its tables, its words, and that the report after them is the chosen
-  plan's. For generated searches with up to five cats and 16 plans, every line has to match the
-  cat-by-cat model, which counts the evenings held for itself.
+- How a search is printed: its tables, its words, the "Almost as close for less" line, and that the
+  report after them is the chosen plan's. For generated searches with up to five cats and 16 plans,
+  every line has to match the cat-by-cat model, which counts the evenings held for itself.
 - That small colonies take little memory, even over more evenings than the command accepts. Large
   ones can take hundreds of megabytes.
 - That a run finishes without a panic.

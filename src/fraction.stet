@@ -67,7 +67,7 @@ pub fn Fraction.decimal_text(self) -> Text {
 
 // True if this is less than `other` even when both are rounded as `decimal_text` rounds them.
 pub fn Fraction.prints_below(self, other: Fraction) -> Bool {
-  claim result == (@shown() < other.shown())
+  claim result == (@shown_average() < other.shown_average())
 
   @nearest_hundredths().compare(other.nearest_hundredths()) < 0
 }
@@ -100,8 +100,14 @@ pub spec fn shows_average(text: [u8], numerator: Int, denominator: Int) -> Bool 
   denominator > 0 and reads_as(text, (numerator * 200 / denominator + 1) / 2)
 }
 
+// The hundredths of a percent that `percent_text` shows, or none for <0.01%.
+pub spec fn Fraction.shown_odds(self) -> Int? {
+  if 0 < @numerator.value() * 10_000 < @denominator.value() { return none }
+  @numerator.value() * 10_000 / @denominator.value()
+}
+
 // The hundredths that `decimal_text` shows.
-pub spec fn Fraction.shown(self) -> Int {
+pub spec fn Fraction.shown_average(self) -> Int {
   (@numerator.value() * 200 / @denominator.value() + 1) / 2
 }
 

@@ -51,19 +51,53 @@ pub fn insert(edit ranked: List<Candidate>, take candidate: Candidate) -> Int {
 // own, so long as that one's cost prints lower.
 pub fn almost_as_close(ranked: [Candidate]) -> Candidate? {
   require ranked.size > 0
+  claim if result is some(found) {
+    any at in 0..ranked.size { ranked[at] == found and is_cheapest_alike(ranked, at) }
+  }
+
+  // The neighbors are told just when they could see a saving, and would give up nothing that shows.
+  claim (result is not none)
+    == (not ranked[0].qualifies and any other in ranked { other.saves_on(ranked[0]) })
+  claim if result is some(found) { found.saves_on(ranked[0]) }
 
   chosen = ranked[0]
   if chosen.qualifies { return none }
 
   var cheapest = 0
-  for at, other in ranked {
+  for at in 1..ranked.size {
+    invariant is_cheapest_alike(ranked[..at], cheapest)
+
+    other = ranked[at]
     if other.prints_like(chosen) and other.cost.compare(ranked[cheapest].cost) < 0 { cheapest = at }
   }
 
+  proof none_prints_lower(ranked, ranked[cheapest])
   if ranked[cheapest].cost.prints_below(chosen.cost) { ranked[cheapest] } else { none }
 }
 
+// True if, of the plans that look like the first, none costs less than the one at `place`, and no
+// earlier one ties with it.
+spec fn is_cheapest_alike(ranked: [Candidate], place: Int) -> Bool {
+  best = ranked.get(place) else return false
+  best.looks_like(ranked[0]) and every at, other in ranked {
+    if other.looks_like(ranked[0]) {
+      not best.cost.is_above(other.cost) and (at >= place or other.cost.is_above(best.cost))
+    }
+  }
+}
+
+spec fn Candidate.saves_on(self, chosen: Candidate) -> Bool {
+  @looks_like(chosen) and @cost.shown_average() < chosen.cost.shown_average()
+}
+
+spec fn Candidate.looks_like(self, other: Candidate) -> Bool {
+  @outlook.odds.shown_odds() == other.outlook.odds.shown_odds()
+    and @outlook.caught.shown_average() == other.outlook.caught.shown_average()
+}
+
 fn Candidate.prints_like(self, other: Candidate) -> Bool {
+  claim result == @looks_like(other)
+
   @outlook.odds.percent_text() == other.outlook.odds.percent_text()
     and @outlook.caught.decimal_text() == other.outlook.caught.decimal_text()
 }

@@ -1,4 +1,4 @@
-// Why a ranking stays in order.
+// Why a ranking stays in order, and why no saving is missed.
 part of ranking
 
 // True if, whenever one is above another, the third is below the first or above the second.
@@ -42,4 +42,27 @@ proof fn fits_at(ranked: [Candidate], newcomer: Candidate, place: Int) {
   betters_come_first(ranked, newcomer)
   prove every at in 0..ranked.size { ranked[at].outranks(newcomer) == (at < place) }
   prove every at in 0..place { not newcomer.outranks(ranked[at]) }
+}
+
+proof fn rounding_keeps_order(low: Fraction, high: Fraction) {
+  claim if not low.is_above(high) { low.shown_average() <= high.shown_average() }
+
+  if not low.is_above(high) {
+    halves = low.numerator.value() * 200 / low.denominator.value()
+    prove halves * low.denominator.value() <= low.numerator.value() * 200
+    prove halves * high.denominator.value() * low.denominator.value()
+      <= high.numerator.value() * 200 * low.denominator.value()
+    prove halves * high.denominator.value() <= high.numerator.value() * 200
+    prove halves <= high.numerator.value() * 200 / high.denominator.value()
+  }
+}
+
+// So if the cheapest of some plans shows no saving, none of them does.
+proof fn none_prints_lower(plans: [Candidate], cheapest: Candidate) {
+  claim every other in plans {
+    cheapest.cost.is_above(other.cost)
+      or cheapest.cost.shown_average() <= other.cost.shown_average()
+  } by {
+    rounding_keeps_order(cheapest.cost, other.cost)
+  }
 }
