@@ -1,5 +1,6 @@
 // The command: reads the options, makes a plan and prints it.
 import cli
+import io
 import system
 import ./colony { Colony, Group }
 import ./cost { Price, Prices, free }
@@ -28,6 +29,11 @@ claim before Draft.new(request) {
 claim before Search.new(_, choices) {
   (choices.traps.high - choices.traps.low + 1) * (choices.places.high - choices.places.low + 1)
     <= 100
+}
+
+// No plan is worked out until a large run has said that it's one, and no other run has.
+claim before Draft.new(_) {
+  any Options.request(options) returned _ { options.is_large() == (io.print_error called) }
 }
 
 // Gives the exact odds of catching a colony's unneutered cats, and plans the number of evenings.
@@ -190,6 +196,18 @@ spec fn Options.makes_sense(self) -> Bool {
   bold_left = @bold.value() - @bold_neutered.value()
   shy_left = @shy.value() - @shy_neutered.value()
   bold_left >= 0 and shy_left >= 0 and (@goal?.value() else 0) <= bold_left + shy_left
+}
+
+spec fn Options.is_search(self) -> Bool {
+  @traps.is_range
+    or @places.is_range
+    or (@trap_cost else @evening_cost else @unused_cost) is not none
+}
+
+spec fn Options.is_large(self) -> Bool {
+  unneutered = @bold.value() - @bold_neutered.value() + @shy.value() - @shy_neutered.value()
+  is_long = @max_evenings.value() > 60 or (@evenings?.value() else 0) > 60
+  unneutered > 50 or (unneutered > 20 and (@is_search() or is_long))
 }
 
 // True if no number was cut down to fit a limit.

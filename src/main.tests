@@ -1733,3 +1733,49 @@ test "21 unneutered cats and a limit of 61 evenings make a large run" with scena
     """
   with_tool(() => { expect large_output_of(arguments) == expected })
 }
+
+// Nobody enters a trap, so even the largest of these is quick.
+fn idle_colony(bold_left: Int, shy_left: Int) -> Text {
+  "--bold {bold_left + 60} --bold-neutered 60 --bold-enters 0 --shy {shy_left + 60} "
+    + "--shy-neutered 60 --shy-enters 0 --traps 1 --places 1 --goal 0"
+}
+
+test "a run warns just if it's large, on both sides of each limit" with scenarios {
+  // The most unneutered cats that get no warning with these options.
+  (options, most) = each(
+    ("", 50),
+    ("--max-evenings 0 --evenings 0", 50),
+    ("--max-evenings 60 --evenings 60 --book-as-needed --exact", 50),
+    ("--max-evenings 61", 20),
+    ("--max-evenings 61 --evenings 0", 20),
+    ("--max-evenings 0 --evenings 61", 20),
+    ("--traps 1-1", 20),
+    ("--places 1-2", 20),
+    ("--trap-cost 0", 20),
+    ("--evening-cost 0", 20),
+    ("--unused-cost 0", 20),
+    ("--traps 1-2 --max-evenings 365 --evenings 61", 20),
+  )
+
+  with_tool(() => {
+    for left in [0, 20, 21, 50, 51] {
+      for bold_left in [0, left / 2, left] {
+        run = run_command("{idle_colony(bold_left, left - bold_left)} {options}")
+        expect (run.exit_code, run.stderr) == (0, if left > most { large_run } else { "" })
+      }
+    }
+  })
+}
+
+test "a large command that's refused gets only its refusal" with scenarios {
+  with_tool(() => {
+    expect_refusal("--bold 201 --shy 0", too_many_cats)
+    expect_refusal("--bold 60 --shy 0 --evenings 366", too_many_evenings)
+    expect_refusal("--bold 60 --shy 0 --traps 1-101", too_many_plans)
+    expect_refusal("--bold 60 --shy 1 --shy-neutered 2", "--shy-neutered is more than --shy")
+    expect_refusal(
+      "--bold 60 --shy 0 --goal 61",
+      "--goal is more than the number of unneutered cats",
+    )
+  })
+}
