@@ -26,6 +26,8 @@ None.
 14. The places booked and unused are exact before they're rounded.
 15. A plan that's called almost as close prints the chosen plan's odds and cats caught, at a lower
     cost, and no such plan costs less. If the "Closest plan" has one, we're always told.
+16. Every large run says so before its work begins, and no other run does. README.md's "Limits" says
+    which are large.
 
 ## Other rules
 - Places are booked for each evening, and an unused one doesn't carry over.
@@ -58,6 +60,8 @@ None.
   is a cost that isn't from 0 to 1000000 with up to two decimals.
 - A cost's decimals are counted as they're typed, so `1.500` is refused, since in Turkey that's how
   1500 is written. A cost has no exponent.
+- A large run warns even if it turns out to be quick, as with a goal or a chance of 0. A
+  `--max-evenings` above 60 counts even if `--evenings` is lower.
 - A search's table with no plans is left out, with its heading. Its tables and costs have no
   thousands separators, but the traps and places of the chosen plan's line and of "Almost as close
   for less" have them, as "Each evening:" does.

@@ -167,6 +167,15 @@ decimals can take over twice as long, and more traps and places take longer too.
 about as long as its plans would one by one, and often half that: 100 plans for 100 cats and 30
 evenings take a minute and a half.
 
+A run is *large* if the colony starts with more than 50 unneutered cats, counting both kinds, whatever
+`--goal` is. More than 20 are enough if it's a search, even of one plan, or if `--evenings` or
+`--max-evenings` is above 60. Before a large run starts its work, it prints this on standard error,
+and then goes on without asking, even if the line can't be written:
+
+    This is a large run. It can take minutes or hours, and gigabytes of memory. Press Ctrl-C to stop it.
+
+That's only a rule of thumb. **Other runs can be slow too,** and a large one may be quick.
+
 ## How it's checked
 The odds of each catch on a single evening are only tested. The proofs start from those odds, so
 "exact" below means exact if they're right. The proofs are about runs that finish.
@@ -200,6 +209,9 @@ The odds of each catch on a single evening are only tested. The proofs start fro
   and it's the first of any that tie. Putting it into its line is only tested.
 - Nothing is worked out for more than 200 cats, for `--evenings` or `--max-evenings` above 365, or
   for more than 100 plans.
+- A large run prints a message on standard error, once, before any plan is worked out. No other run
+  prints it, and nor does a command that's refused. Its words are only tested.
+- Once the options have been read, any range or cost starts a search, and nothing else does.
 - If each option is valid by itself, a command is refused only for being beyond the limits, or for
   having more neutered cats than cats, or a goal above the unneutered ones.
 - Once they've been read, your numbers of cats, evenings, traps and places are used unchanged, and so
@@ -217,9 +229,11 @@ didn't, the command would stop without a report. Two more rules are proved from 
   compared with a simulation of 18 cats and a formula for 100.
 - That `--book-as-needed` keeps the odds of the goal and the evenings held, and leaves no more
   places unused, for generated colonies of up to 36 cats.
-- Reading the options, their defaults, which of them start a search, and a refusal's message and
-  exit code, with numbers of up to 100,001 digits. Reading includes refusing an option that isn't
-  valid by itself, such as a negative count, a cost with three decimals or a range that runs backward.
+- Reading the options, their defaults, and a refusal's message and exit code, with numbers of up to
+  100,001 digits. Reading includes refusing an option that isn't valid by itself, such as a negative
+  count, a cost with three decimals or a range that runs backward.
+- That a large run's warning arrives while it's still working, and that the run goes on if standard
+  error is closed, is on a full disk or has lost its reader.
 - That `--chance` and each kind's `--…-enters` and `--…-reenters` are used unchanged, and for the
   right cats.
 - The report's words for the suggestion and the verdicts, when it says that a difference is too small

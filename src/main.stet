@@ -19,6 +19,10 @@ const most_cats = 200
 const most_evenings = 365
 const most_plans = 100
 
+const large_run_warning =
+  "This is a large run. It can take minutes or hours, and gigabytes of memory. "
+    + "Press Ctrl-C to stop it."
+
 // Nothing beyond the limits is worked out.
 claim before Draft.new(request) {
   request.effort.colony.bold.cats + request.effort.colony.shy.cats <= 200
@@ -34,6 +38,11 @@ claim before Search.new(_, choices) {
 // No plan is worked out until a large run has said that it's one, and no other run has.
 claim before Draft.new(_) {
   any Options.request(options) returned _ { options.is_large() == (io.print_error called) }
+}
+
+// It says so once, and a command that's refused never does.
+claim before io.print_error(_) {
+  not io.print_error called and any Options.request(options) returned _ { options.is_large() }
 }
 
 // Gives the exact odds of catching a colony's unneutered cats, and plans the number of evenings.
@@ -138,6 +147,7 @@ fn Options.request(self) -> Request {
 // Returns none if no search was asked for.
 fn Options.choices(self) -> Choices? {
   proved require @is_within_limits()
+  claim (result is not none) == @is_search()
   claim if result is some(choices) { @has_choices(choices) }
 
   has_cost = @trap_cost is not none or @evening_cost is not none or @unused_cost is not none
@@ -178,6 +188,13 @@ fn Options.excesses(self) -> List<Text> {
   }
 
   found
+}
+
+// A run's time can't be told beforehand, so this is only a rule of thumb.
+fn is_large_run(request: Request, is_search: Bool) -> Bool {
+  evenings = max(request.max_evenings, request.evenings else 0)
+  most_unneutered = if is_search or evenings > 60 { 20 } else { 50 }
+  request.effort.colony.unneutered() > most_unneutered
 }
 
 fn refusal(message: Str) -> cli.Error { cli.invalid("lastcats", system.unquoted_line(message)) }
@@ -233,7 +250,12 @@ spec fn Options.has_choices(self, choices: Choices) -> Bool {
 fn main() -> u8 {
   options = cli.read<Options>("lastcats") catch e { return cli.report(e) }
   request = options.request() catch e { return cli.report(e) }
-  text = if options.choices() is some(choices) {
+  wanted_search = options.choices()
+  if is_large_run(request, is_search: wanted_search is not none) {
+    io.print_error(large_run_warning)
+  }
+
+  text = if wanted_search is some(choices) {
     search_report.text(Search(request, choices), options.exact)
   } else {
     report.text(request, Plan(Draft(request)), options.exact)
