@@ -1779,3 +1779,15 @@ test "a large command that's refused gets only its refusal" with scenarios {
     )
   })
 }
+
+test "--book-as-needed can get fewer cats neutered, and --help says so" with scenarios {
+  colony = "--bold 10 --bold-enters 80 --shy 0 --shy-enters 0 --traps 4 --places 4 --goal 5"
+  with_tool(() => {
+    expect output_of(colony).contains("  6.40  ")
+    expect output_of("{colony} --book-as-needed").contains("  5.00  ")
+
+    help = output_of("--help").cut_text("--book-as-needed").1 else ""
+    expect help.cut_text("--goal").0
+      .contains("no cat beyond the goal is caught, so fewer may be neutered")
+  })
+}
