@@ -47,7 +47,7 @@ caught. The 4 shy cats go from 30% to 5%. It prints:
 | `--bold-enters`, `--shy-enters` | Chance that an unneutered cat tries a trap on an evening | required |
 | `--bold-reenters`, `--shy-reenters` | The same for a cat that has been caught and neutered | no change |
 | `--traps`, `--places` | Traps and veterinary places for each evening, or a range such as `4-10` | required |
-| `--book-as-needed` | Book no more places on an evening than the goal still needs | every evening books `--places` |
+| `--book-as-needed` | Book no more places on an evening than the goal still needs. No cat beyond the goal is caught, so fewer may be neutered | every evening books `--places` |
 | `--goal` | Unneutered cats to catch | all of them |
 | `--chance` | Wanted chance of reaching the goal | 90 |
 | `--max-evenings` | Most evenings to suggest, up to 365 | 30 |

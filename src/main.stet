@@ -60,7 +60,9 @@ data Options {
   shy_reenters: Percent?,  // the same once it has been caught (unchanged by default)
   traps: Span,  // traps set on each evening, or a range such as 4-10 (at least 1)
   places: Span,  // veterinary places booked for each evening, or a range (at least 1)
-  book_as_needed: Bool,  // book no more places on an evening than the goal still needs
+  // book no more places on an evening than the goal still needs
+  // (no cat beyond the goal is caught, so fewer may be neutered)
+  book_as_needed: Bool,
   goal: Count?,  // unneutered cats to catch (all by default) (at least 0)
   chance: Percent = Percent { hundredths: 9000 },  // wanted chance of reaching the goal
   max_evenings: Count = count(30),  // most evenings to suggest (0 to 365)
