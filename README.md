@@ -167,6 +167,10 @@ decimals can take over twice as long, and more traps and places take longer too.
 about as long as its plans would one by one, and often half that: 100 plans for 100 cats and 30
 evenings take a minute and a half.
 
+**Many unneutered cats with many traps and places can take gigabytes of memory, even for one
+evening.** With 200 of each, one evening had taken 1.8 GB after 15 minutes and 3.2 GB after 40, and
+hadn't finished. Such runs are still accepted.
+
 A run is *large* if the colony starts with more than 50 unneutered cats, counting both kinds, whatever
 `--goal` is. More than 20 are enough if it's a search, even of one plan, or if `--evenings` or
 `--max-evenings` is above 60. Before a large run starts its work, it prints this on standard error,
@@ -244,5 +248,5 @@ didn't, the command would stop without a report. Two more rules are proved from 
   report after them is the chosen plan's. For generated searches with up to five cats and 16 plans,
   every line has to match the cat-by-cat model, which counts the evenings held for itself.
 - That small colonies take little memory, even over more evenings than the command accepts. Large
-  ones can take hundreds of megabytes.
+  ones can take gigabytes, as "Limits" says.
 - That a run finishes without a panic.
