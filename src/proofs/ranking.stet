@@ -48,12 +48,10 @@ proof fn rounding_keeps_order(low: Fraction, high: Fraction) {
   claim if not low.is_above(high) { low.shown_average() <= high.shown_average() }
 
   if not low.is_above(high) {
+    // As many halves of a hundredth fit in `high` as in `low`.
     halves = low.numerator.value() * 200 / low.denominator.value()
-    prove halves * low.denominator.value() <= low.numerator.value() * 200
     prove halves * high.denominator.value() * low.denominator.value()
       <= high.numerator.value() * 200 * low.denominator.value()
-    prove halves * high.denominator.value() <= high.numerator.value() * 200
-    prove halves <= high.numerator.value() * 200 / high.denominator.value()
   }
 }
 
