@@ -168,8 +168,8 @@ about as long as its plans would one by one, and often half that: 100 plans for 
 evenings take a minute and a half.
 
 **Many unneutered cats with many traps and places can take gigabytes of memory, even for one
-evening.** With 200 of each, one evening had taken 1.8 GB after 15 minutes and 3.2 GB after 40, and
-hadn't finished. Such runs are still accepted.
+evening.** One evening for 200 unneutered cats, with 200 traps and 200 places, had taken 3.2 GB after
+40 minutes, and hadn't finished. Such runs are still accepted.
 
 A run is *large* if the colony starts with more than 50 unneutered cats, counting both kinds, whatever
 `--goal` is. More than 20 are enough if it's a search, even of one plan, or if `--evenings` or

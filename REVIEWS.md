@@ -79,3 +79,7 @@ The first review's three points are still open, and this adds to its second.
 
        --bold 120 --bold-enters 60 --bold-reenters 85 --shy 80 --shy-enters 20 --shy-reenters 5
        --traps 200 --places 200 --max-evenings 1 --exact
+
+## Settled since
+The owner's ticket "Say when a cheaper plan is almost as close, and when a run may be slow" settled all
+four points above. README.md says what the program does now.
