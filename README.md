@@ -64,9 +64,11 @@ with up to two decimals too.
 - Each evening, every cat decides for itself whether to try a trap. Those that do arrive in a random
   order, and each takes a free trap for the rest of the evening.
 - Once there's an unneutered cat for every place booked that evening, the empty traps are closed.
-- Every cat is back by the next trapping evening, and those that were caught are neutered.
-- No more evenings are held or booked once the goal is reached. Another evening comes with its own
-  places, and another trap is there on every evening.
+- Places are booked for each evening, and an unused one doesn't carry over.
+- Every cat is back by the next trapping evening, which needn't be the next day, and those that were
+  caught are neutered.
+- Once the goal is reached, that evening is finished, and no more are held or booked.
+- Another evening comes with its own places, and another trap is there on every evening.
 
 The cats and places in the table are averages of the totals so far, rounded to the nearest hundredth.
 Odds are rounded down, so 100.00% means certain, and tiny odds are shown as <0.01%. The suggestion
@@ -108,8 +110,8 @@ figure prints like the loser's, by odds or by cats, its block ends with "The dif
 to show."
 
 ## Choosing the traps and places
-Any range or cost option starts a search. A range includes both ends, and each pair of traps and
-places is a plan:
+Any range or cost option starts a search, even a range of `3-3` or a cost of 0. A range includes both
+ends, and each pair of traps and places is a plan:
 
     tmp/main --bold 8 --bold-neutered 6 --bold-enters 60 --bold-reenters 80 \
       --shy 4 --shy-neutered 1 --shy-enters 30 --shy-reenters 5 \
@@ -178,7 +180,8 @@ and then goes on without asking, even if the line can't be written:
 
     This is a large run. It can take minutes or hours, and gigabytes of memory. Press Ctrl-C to stop it.
 
-That's only a rule of thumb. **Other runs can be slow too,** and a large one may be quick.
+That's only a rule of thumb. **Other runs can be slow too,** and a large one may be quick, as it
+can be with a goal or a chance of 0.
 
 ## How it's checked
 The odds of each catch on a single evening are only tested. The proofs start from those odds, so
