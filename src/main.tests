@@ -13,14 +13,28 @@ fn with_tool(scene: fn()) { scenarios.run(main, autostart: false, scene) }
 const rivals = "--bold 1 --bold-neutered 1 --bold-enters 80 --bold-reenters 100 "
   + "--shy 1 --shy-enters 50% --shy-reenters 2.5 --traps 1 --places 2"
 
-// Returns what a run prints, which has to succeed.
-fn output_of(arguments: Str) -> Text {
+// The colony of README.md's examples. Five of its 12 cats are unneutered.
+const readme_colony = "--bold 8 --bold-neutered 6 --bold-enters 60 --bold-reenters 80 "
+  + "--shy 4 --shy-neutered 1 --shy-enters 30 --shy-reenters 5"
+
+// Returns what a run prints, which has to succeed, with just `stderr` on standard error.
+fn output_of(arguments: Str, stderr: Str = "") -> Text {
   run = run_command(arguments)
-  expect (run.exit_code, run.stderr) == (0, "")
+  expect (run.exit_code, run.stderr) == (0, stderr)
   run.stdout
 }
 
-test "a whole report" with scenarios {
+// Returns the lines that a run prints, with one space between words, as the models write them.
+fn unaligned_lines_of(arguments: Str) -> List<Text> {
+  output_of(arguments).lines().map(line => line.words().list().join(" "))
+}
+
+fn expect_refusal(arguments: Str, message: Str) {
+  expect run_command(arguments)
+    == CommandResult { exit_code: 2, stderr: "lastcats: {message} (see --help)\n" }
+}
+
+test "a report has the colony, the evenings, the suggestion and the comparison" with scenarios {
   expected = """
     Kind  Cats  Neutered  Enters a trap  After a capture
     Bold     1         1            80%             100%
@@ -50,8 +64,7 @@ test "a whole report" with scenarios {
 
 test "every line of the report is the model's" (question: Question) with scenarios {
   with_tool(() => {
-    lines = output_of(question.arguments()).lines().map(line => line.words().list().join(" "))
-    expect lines == question.report()
+    expect unaligned_lines_of(question.arguments()) == question.report()
   })
 }
 
@@ -112,7 +125,7 @@ test "the table runs to the suggestion or the limit, or to --evenings if later" 
   })
 }
 
-test "there's no table if it would have no rows" with scenarios {
+test "there's no table of evenings if it would have no rows" with scenarios {
   arguments = each("--chance 0", "--goal 0", "--max-evenings 0", "--chance 0 --evenings 0")
   with_tool(() => { expect rows_in(output_of("{rivals} {arguments}")) is none })
 }
@@ -163,7 +176,8 @@ test "a cat that never enters a trap leaves only a smaller goal within reach" wi
   })
 }
 
-test "each of the other verdicts" with scenarios {
+test "another evening can help more than another trap, or as much, or neither helps"
+    with scenarios {
   keen = "--bold 2 --bold-enters 100 --bold-reenters 0 --shy 0 --shy-enters 0 --traps 1"
   with_tool(() => {
     expect output_of("{keen} --places 1 --evenings 1").contains("Another evening helps more")
@@ -250,7 +264,7 @@ test "another trap can catch more, and --exact ends with the catches" with scena
   with_tool(() => { expect output_of(arguments) == expected })
 }
 
-test "the two additions can add equally to the catch" with scenarios {
+test "another trap and another evening can add equally to the catch" with scenarios {
   arguments = "--bold 4 --bold-enters 100 --bold-reenters 0 --shy 0 --shy-enters 0 --traps 1 "
     + "--places 2 --evenings 1"
   expected = """
@@ -286,7 +300,7 @@ test "the two additions can add equally to the catch" with scenarios {
   with_tool(() => { expect output_of(arguments) == expected })
 }
 
-test "neither addition catches a cat that never enters a trap" with scenarios {
+test "neither another trap nor another evening catches a cat that never enters" with scenarios {
   arguments = "--bold 2 --bold-neutered 2 --bold-enters 60 --shy 2 --shy-enters 0 --traps 2 "
     + "--places 1 --max-evenings 2"
   expected = """
@@ -349,7 +363,7 @@ test "a goal that's already certain isn't called out of reach" with scenarios {
   })
 }
 
-test "a winner at 99.99% against 99.99% is explained" with scenarios {
+test "a lead of 99.99% over 99.99% is called too small to show" with scenarios {
   arguments = "--bold 2 --bold-neutered 1 --bold-enters 95 --bold-reenters 10 --shy 0 "
     + "--shy-enters 0 --traps 1 --places 1 --evenings 5"
   expected = """
@@ -382,7 +396,7 @@ test "a winner at 99.99% against 99.99% is explained" with scenarios {
   with_tool(() => { expect output_of(arguments) == expected })
 }
 
-test "a winner is explained when both odds print as <0.01%" with scenarios {
+test "a lead of <0.01% over <0.01% is called too small to show" with scenarios {
   arguments = "--bold 2 --bold-enters 0.1 --shy 0 --shy-enters 0 --traps 1 --places 2 --evenings 1"
   ending = """
     Another evening helps more than another trap:
@@ -394,7 +408,7 @@ test "a winner is explained when both odds print as <0.01%" with scenarios {
   with_tool(() => { expect output_of(arguments).ends_with(ending) })
 }
 
-test "a winner by cats is explained if they print alike, but not in the fractions" with scenarios {
+test "a lead in cats can be called too small to show, but not in the fractions" with scenarios {
   arguments = "--bold 3 --bold-enters 0.01 --shy 0 --shy-enters 0 --traps 1 --places 1 --evenings 0"
   ending = """
     Neither another trap nor another evening brings the goal within reach:
@@ -420,7 +434,7 @@ test "a winner by cats is explained if they print alike, but not in the fraction
   with_tool(() => { expect output_of("{arguments} --exact").ends_with(ending) })
 }
 
-test "a tie in the odds gets no such line" with scenarios {
+test "a tie in the odds isn't called a difference too small to show" with scenarios {
   keen = "--bold 2 --bold-enters 100 --bold-reenters 0 --shy 0 --shy-enters 0 --traps 1"
   ending = """
     Another trap and another evening help equally:
@@ -474,7 +488,7 @@ test "a colony with no cats left to catch needs no evenings" with scenarios {
   })
 }
 
-test "the largest numbers of traps and places" with scenarios {
+test "the largest numbers of traps and places get exact figures" with scenarios {
   most = Int.max_value()
   colony = "--bold 1 --bold-enters 50 --shy 0 --shy-enters 0 --evenings 2"
   with_tool(() => {
@@ -526,35 +540,37 @@ const too_many_cats = "--bold and --shy add up to more than the limit of 200 cat
 const too_long_a_limit = "--max-evenings is more than the limit of 365"
 const too_many_evenings = "--evenings is more than the limit of 365"
 
-fn expect_refusal(arguments: Str, message: Str) {
-  expect run_command("--bold-enters 80 --shy-enters 0 --traps 2 --places 2 {arguments}")
-    == CommandResult { exit_code: 2, stderr: "lastcats: {message} (see --help)\n" }
-}
+// The required options, apart from --bold and --shy. The last value of an option is the one that's
+// used, so a test can give one of these again.
+const basics = "--bold-enters 80 --shy-enters 0 --traps 2 --places 2"
 
 test "one cat or one evening too many is refused" with scenarios {
   with_tool(() => {
     expect_refusal(
-      "--bold 150 --bold-neutered 148 --bold-reenters 0 --shy 51 --shy-neutered 51",
+      "{basics} --bold 150 --bold-neutered 148 --bold-reenters 0 --shy 51 --shy-neutered 51",
       too_many_cats,
     )
-    expect_refusal("--bold 201 --shy 0", too_many_cats)
-    expect_refusal("--bold 0 --shy 201", too_many_cats)
-    expect_refusal("--bold 2 --shy 0 --max-evenings 366", too_long_a_limit)
-    expect_refusal("--bold 2 --shy 0 --max-evenings 366 --evenings 1", too_long_a_limit)
-    expect_refusal("--bold 2 --shy 0 --evenings 366", too_many_evenings)
+    expect_refusal("{basics} --bold 201 --shy 0", too_many_cats)
+    expect_refusal("{basics} --bold 0 --shy 201", too_many_cats)
+    expect_refusal("{basics} --bold 2 --shy 0 --max-evenings 366", too_long_a_limit)
+    expect_refusal("{basics} --bold 2 --shy 0 --max-evenings 366 --evenings 1", too_long_a_limit)
+    expect_refusal("{basics} --bold 2 --shy 0 --evenings 366", too_many_evenings)
   })
 }
 
 test "a refusal names every option at fault and its limit, however large they are" with scenarios {
   huge = each("1000", "{Int.max_value()}", "18446744073709551617", "9".repeat(6000))
   with_tool(() => {
-    expect_refusal("--bold {huge} --shy {huge}", too_many_cats)
-    expect_refusal("--bold {huge} --bold-neutered {huge} --shy 0", too_many_cats)
-    expect_refusal("--bold 0 --shy {huge} --shy-neutered {huge} --goal {huge}", too_many_cats)
-    expect_refusal("--bold 2 --shy 0 --max-evenings {huge}", too_long_a_limit)
-    expect_refusal("--bold 2 --shy 0 --evenings {huge}", too_many_evenings)
+    expect_refusal("{basics} --bold {huge} --shy {huge}", too_many_cats)
+    expect_refusal("{basics} --bold {huge} --bold-neutered {huge} --shy 0", too_many_cats)
     expect_refusal(
-      "--bold {huge} --shy 0 --max-evenings {huge} --evenings {huge}",
+      "{basics} --bold 0 --shy {huge} --shy-neutered {huge} --goal {huge}",
+      too_many_cats,
+    )
+    expect_refusal("{basics} --bold 2 --shy 0 --max-evenings {huge}", too_long_a_limit)
+    expect_refusal("{basics} --bold 2 --shy 0 --evenings {huge}", too_many_evenings)
+    expect_refusal(
+      "{basics} --bold {huge} --shy 0 --max-evenings {huge} --evenings {huge}",
       "{too_many_cats}; {too_long_a_limit}; {too_many_evenings}",
     )
   })
@@ -562,15 +578,14 @@ test "a refusal names every option at fault and its limit, however large they ar
 
 test "a negative number can't bring a colony under the limit" with scenarios {
   with_tool(() => {
-    expect_refusal("--bold 300 --shy -100", "--shy must be at least 0, and not too large")
+    expect_refusal("{basics} --bold 300 --shy -100", "--shy must be at least 0, and not too large")
   })
 }
 
 test "each count is refused by name if it's negative or isn't a number" with scenarios {
   option = each("bold", "bold-neutered", "shy", "shy-neutered", "goal", "max-evenings", "evenings")
   with_tool(() => {
-    // The last value of an option is the one that's used.
-    arguments = "--bold 2 --shy 1 --{option}"
+    arguments = "{basics} --bold 2 --shy 1 --{option}"
     expect_refusal("{arguments} -1", "--{option} must be at least 0, and not too large")
     expect_refusal("{arguments} 1.5", "--{option} has to be an integer")
   })
@@ -602,19 +617,17 @@ test "options that make no sense are refused" with scenarios {
   )
 
   with_tool(() => {
-    expect run_command("--bold 2 --bold-enters 70 --shy 1 --shy-enters 20 {arguments}")
-      == CommandResult { exit_code: 2, stderr: "lastcats: {message} (see --help)\n" }
+    expect_refusal("--bold 2 --bold-enters 70 --shy 1 --shy-enters 20 {arguments}", message)
   })
 }
 
 test "a kind's chance is needed even if it has no cats" with scenarios {
   (given, missing) = each(("bold", "shy"), ("shy", "bold"))
   with_tool(() => {
-    expect run_command("--{given} 1 --{given}-enters 50 --{missing} 0 --traps 1 --places 1")
-      == CommandResult {
-        exit_code: 2,
-        stderr: "lastcats: --{missing}-enters is needed (see --help)\n",
-      }
+    expect_refusal(
+      "--{given} 1 --{given}-enters 50 --{missing} 0 --traps 1 --places 1",
+      "--{missing}-enters is needed",
+    )
   })
 }
 
@@ -685,18 +698,16 @@ test "a cost that breaks the rules is refused by name" with scenarios {
   with_tool(() => {
     for amount in ["-1", "1000000.01", "0.001", "1.500", "5%", "free"] {
       expect_refusal(
-        "--bold 2 --shy 1 {option} {amount}",
+        "{basics} --bold 2 --shy 1 {option} {amount}",
         "{option} must be an amount from 0 to 1000000, with at most two decimals",
       )
     }
   })
 }
 
-test "a whole search" with scenarios {
-  arguments = "--bold 8 --bold-neutered 6 --bold-enters 60 --bold-reenters 80 --shy 4 "
-    + "--shy-neutered 1 --shy-enters 30 --shy-reenters 5 --traps 4-5 --places 1-2 "
-    + "--goal 4 --chance 80 --max-evenings 7 --trap-cost 200 --evening-cost 150 "
-    + "--unused-cost 100"
+test "a search prints its tables, the cheapest plan and that plan's report" with scenarios {
+  arguments = "{readme_colony} --traps 4-5 --places 1-2 --goal 4 --chance 80 --max-evenings 7 "
+    + "--trap-cost 200 --evening-cost 150 --unused-cost 100"
   expected = """
     Plans with a chance of at least 80%, cheapest first:
     Traps  Places  Evenings  Odds of goal  Cats caught  Places unused     Cost
@@ -761,7 +772,7 @@ test "a range that runs backward, lacks an end or starts below 1 is refused" wit
       ("0-3", "must be at least 1"),
       ("-1-3", "must be at least 1"),
     ] {
-      expect_refusal("--bold 3 --shy 1 {option} {range}", "{option} {complaint}")
+      expect_refusal("{basics} --bold 3 --shy 1 {option} {range}", "{option} {complaint}")
     }
   })
 }
@@ -787,11 +798,11 @@ test "more than 100 plans are refused, however wide the ranges" with scenarios {
       ("1-4294967296", "1-4294967296"),
       ("1-{most}", "1-{most}"),
     ] {
-      expect_refusal("--bold 3 --shy 1 --traps {traps} --places {places}", too_many_plans)
+      expect_refusal("{basics} --bold 3 --shy 1 --traps {traps} --places {places}", too_many_plans)
     }
 
     expect_refusal(
-      "--bold 201 --shy 0 --traps 1-{huge} --places 1-{huge}",
+      "{basics} --bold 201 --shy 0 --traps 1-{huge} --places 1-{huge}",
       "{too_many_cats}; --traps is out of range; --places is out of range; {too_many_plans}",
     )
   })
@@ -803,7 +814,7 @@ test "traps and places can reach the largest number, but can't go beyond it" wit
   with_tool(() => {
     expect output_of("{rivals} {option} {most - 1}-{most}").contains("{most}  ")
     for value in ["9223372036854775808", "{most}-9223372036854775808"] {
-      expect_refusal("--bold 3 --shy 1 {option} {value}", "{option} is out of range")
+      expect_refusal("{basics} --bold 3 --shy 1 {option} {value}", "{option} is out of range")
     }
   })
 }
@@ -811,16 +822,14 @@ test "traps and places can reach the largest number, but can't go beyond it" wit
 test "a range that runs backward can't bring a search under the limit" with scenarios {
   with_tool(() => {
     expect_refusal(
-      "--bold 3 --shy 1 --traps 1-1000 --places 3-2",
+      "{basics} --bold 3 --shy 1 --traps 1-1000 --places 3-2",
       "--places has a range that runs backward",
     )
   })
 }
 
 test "with no costs, the fewest traps and then the fewest places win" with scenarios {
-  arguments = "--bold 8 --bold-neutered 6 --bold-enters 60 --bold-reenters 80 --shy 4 "
-    + "--shy-neutered 1 --shy-enters 30 --shy-reenters 5 --traps 4-7 --places 1-2 "
-    + "--goal 4 --chance 80 --max-evenings 7"
+  arguments = "{readme_colony} --traps 4-7 --places 1-2 --goal 4 --chance 80 --max-evenings 7"
   expected = """
     Plans with a chance of at least 80%, cheapest first:
     Traps  Places  Evenings  Odds of goal  Cats caught  Places unused  Cost
@@ -870,7 +879,7 @@ test "with no costs, the fewest traps and then the fewest places win" with scena
   with_tool(() => { expect output_of(arguments) == expected })
 }
 
-test "a search for given evenings, with --exact" with scenarios {
+test "every plan of a search has --evenings, and --exact ends with the cost" with scenarios {
   arguments = "--bold 2 --bold-neutered 1 --bold-enters 50 --bold-reenters 100 --shy 1 "
     + "--shy-enters 50 --shy-reenters 0 --traps 1-3 --places 1-2 --chance 50 "
     + "--evenings 3 --max-evenings 2 --trap-cost 2.5 --evening-cost 40 "
@@ -1024,13 +1033,10 @@ test "costs that print alike are ranked by their exact values" with scenarios {
   with_tool(() => { expect output_of(arguments) == expected })
 }
 
-fn expect_model_search(question: SearchQuestion) {
-  lines = output_of(question.arguments()).lines().map(line => line.words().list().join(" "))
-  expect lines == question.report()
-}
-
 test "every line of a search is the model's" (question: SearchQuestion) with scenarios {
-  with_tool(() => expect_model_search(question))
+  with_tool(() => {
+    expect unaligned_lines_of(question.arguments()) == question.report()
+  })
 }
 
 test "--book-as-needed takes no value, and doesn't start a search" with scenarios {
@@ -1115,9 +1121,7 @@ test "as needed, the first evening books fewer too, and --exact follows" with sc
 }
 
 test "as needed, a colony's last cats leave fewer places unused" with scenarios {
-  arguments = "--bold 8 --bold-neutered 6 --bold-enters 60 --bold-reenters 80 --shy 4 "
-    + "--shy-neutered 1 --shy-enters 30 --shy-reenters 5 --traps 4 --places 3 --chance 50 "
-    + "--book-as-needed"
+  arguments = "{readme_colony} --traps 4 --places 3 --chance 50 --book-as-needed"
   expected = """
     Kind  Cats  Neutered  Enters a trap  After a capture
     Bold     8         6            60%              80%
@@ -1152,9 +1156,8 @@ test "as needed, a colony's last cats leave fewer places unused" with scenarios 
   with_tool(() => { expect output_of(arguments) == expected })
 }
 
-test "without --book-as-needed, the same colony books every place" with scenarios {
-  arguments = "--bold 8 --bold-neutered 6 --bold-enters 60 --bold-reenters 80 --shy 4 "
-    + "--shy-neutered 1 --shy-enters 30 --shy-reenters 5 --traps 4 --places 3 --chance 50"
+test "without --book-as-needed, a colony's last cats still get every place booked" with scenarios {
+  arguments = "{readme_colony} --traps 4 --places 3 --chance 50"
   expected = """
     Kind  Cats  Neutered  Enters a trap  After a capture
     Bold     8         6            60%              80%
@@ -1221,9 +1224,8 @@ test "as needed, even one place is \"up to\"" with scenarios {
 }
 
 test "as needed, a search's costs and ranking follow the bookings" with scenarios {
-  arguments = "--bold 8 --bold-neutered 6 --bold-enters 60 --bold-reenters 80 --shy 4 "
-    + "--shy-neutered 1 --shy-enters 30 --shy-reenters 5 --traps 4-5 --places 1-3 --chance 50 "
-    + "--max-evenings 9 --trap-cost 200 --evening-cost 150 --unused-cost 100 --book-as-needed"
+  arguments = "{readme_colony} --traps 4-5 --places 1-3 --chance 50 --max-evenings 9 "
+    + "--trap-cost 200 --evening-cost 150 --unused-cost 100 --book-as-needed"
   expected = """
     Plans with a chance of at least 50%, cheapest first:
     Traps  Places  Evenings  Odds of goal  Cats caught  Places unused     Cost
@@ -1353,9 +1355,8 @@ test "as needed, a goal of 0 books nothing" with scenarios {
   with_tool(() => { expect output_of(arguments) == expected })
 }
 
-test "the cheapest plan that prints like the closest one is pointed out" with scenarios {
-  arguments = "--bold 8 --bold-neutered 6 --bold-enters 60 --bold-reenters 80 --shy 4 "
-    + "--shy-neutered 1 --shy-enters 30 --shy-reenters 5 --chance 100 --max-evenings 60"
+test "the cheapest plan that prints like the closest is called almost as close" with scenarios {
+  arguments = "{readme_colony} --chance 100 --max-evenings 60"
   search = """
     Plans that fall short, closest first:
     Traps  Places  Evenings  Odds of goal  Cats caught  Places unused     Cost
@@ -1399,9 +1400,8 @@ test "the cheapest plan that prints like the closest one is pointed out" with sc
 }
 
 test "a plan is only almost as close if its cats caught print alike too" with scenarios {
-  arguments = "--bold 8 --bold-neutered 6 --bold-enters 60 --bold-reenters 80 --shy 4 "
-    + "--shy-neutered 1 --shy-enters 30 --shy-reenters 5 --traps 6-12 --places 1-2 --evenings 2 "
-    + "--max-evenings 2 --trap-cost 200 --unused-cost 100 --book-as-needed"
+  arguments = "{readme_colony} --traps 6-12 --places 1-2 --evenings 2 --max-evenings 2 "
+    + "--trap-cost 200 --unused-cost 100 --book-as-needed"
   expected = """
     Plans that fall short, closest first:
     Traps  Places  Evenings  Odds of goal  Cats caught  Places unused     Cost
@@ -1504,7 +1504,7 @@ test "of tied plans the first is almost as close, and --exact adds nothing" with
   with_tool(() => { expect output_of(arguments) == expected })
 }
 
-test "a plan that costs the same isn't pointed out" with scenarios {
+test "a plan that costs the same isn't called almost as close for less" with scenarios {
   arguments = "--bold 3 --bold-neutered 1 --bold-enters 95 --bold-reenters 10 --shy 0 "
     + "--shy-enters 0 --traps 2-3 --places 1-2 --chance 100 --max-evenings 6"
   expected = """
@@ -1549,7 +1549,7 @@ test "a plan that costs the same isn't pointed out" with scenarios {
   with_tool(() => { expect output_of(arguments) == expected })
 }
 
-test "a plan whose lower cost prints the same isn't pointed out" with scenarios {
+test "a lower cost that prints the same doesn't make a plan almost as close" with scenarios {
   arguments = "--bold 3 --bold-neutered 1 --bold-enters 95 --bold-reenters 10 --shy 0 "
     + "--shy-enters 0 --traps 2-3 --places 1-2 --chance 100 --max-evenings 6 --unused-cost 0.01 "
     + "--book-as-needed"
@@ -1620,18 +1620,13 @@ test "every line of a search is the model's when plans print alike" (
     question: Question { ..drawn.question, sample, chance: 10_000, max_evenings: 3 },
   }
 
-  with_tool(() => expect_model_search(question))
+  with_tool(() => {
+    expect unaligned_lines_of(question.arguments()) == question.report()
+  })
 }
 
 const large_run = "This is a large run. It can take minutes or hours, and gigabytes of memory. "
   + "Press Ctrl-C to stop it.\n"
-
-// Returns what a large run prints, which has to warn once and succeed.
-fn large_output_of(arguments: Str) -> Text {
-  run = run_command(arguments)
-  expect (run.exit_code, run.stderr) == (0, large_run)
-  run.stdout
-}
 
 test "51 unneutered cats make a large run, even for one evening" with scenarios {
   arguments = "--bold 51 --bold-enters 100 --bold-reenters 0 --shy 0 --shy-enters 0 --traps 3 "
@@ -1663,7 +1658,7 @@ test "51 unneutered cats make a large run, even for one evening" with scenarios 
       Cats caught with one more evening: 4.00
 
     """
-  with_tool(() => { expect large_output_of(arguments) == expected })
+  with_tool(() => { expect output_of(arguments, stderr: large_run) == expected })
 }
 
 test "21 unneutered cats make a search large, whatever the goal" with scenarios {
@@ -1701,7 +1696,7 @@ test "21 unneutered cats make a search large, whatever the goal" with scenarios 
       Odds with one more evening: 100.00%
 
     """
-  with_tool(() => { expect large_output_of(arguments) == expected })
+  with_tool(() => { expect output_of(arguments, stderr: large_run) == expected })
 }
 
 test "21 unneutered cats and a limit of 61 evenings make a large run" with scenarios {
@@ -1731,7 +1726,7 @@ test "21 unneutered cats and a limit of 61 evenings make a large run" with scena
       Odds with one more evening: 100.00%
 
     """
-  with_tool(() => { expect large_output_of(arguments) == expected })
+  with_tool(() => { expect output_of(arguments, stderr: large_run) == expected })
 }
 
 // Nobody enters a trap, so even the largest of these is quick.
@@ -1769,12 +1764,15 @@ test "a run warns just if it's large, on both sides of each limit" with scenario
 
 test "a large command that's refused gets only its refusal" with scenarios {
   with_tool(() => {
-    expect_refusal("--bold 201 --shy 0", too_many_cats)
-    expect_refusal("--bold 60 --shy 0 --evenings 366", too_many_evenings)
-    expect_refusal("--bold 60 --shy 0 --traps 1-101", too_many_plans)
-    expect_refusal("--bold 60 --shy 1 --shy-neutered 2", "--shy-neutered is more than --shy")
+    expect_refusal("{basics} --bold 201 --shy 0", too_many_cats)
+    expect_refusal("{basics} --bold 60 --shy 0 --evenings 366", too_many_evenings)
+    expect_refusal("{basics} --bold 60 --shy 0 --traps 1-101", too_many_plans)
     expect_refusal(
-      "--bold 60 --shy 0 --goal 61",
+      "{basics} --bold 60 --shy 1 --shy-neutered 2",
+      "--shy-neutered is more than --shy",
+    )
+    expect_refusal(
+      "{basics} --bold 60 --shy 0 --goal 61",
       "--goal is more than the number of unneutered cats",
     )
   })
