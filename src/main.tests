@@ -1,35 +1,34 @@
 // These tests run the real main on a simulated machine.
-import big
 import server/scenarios { CommandResult, run_command }
 import ./model_report { Question }
 import ./model_search { SearchQuestion }
 import ./percent { Hundredths }
 import ./samples { Sample, habits }
 
-fn with_tool(scene: fn()) { scenarios.run(main, autostart: false, scene) }
+pub fn with_tool(scene: fn()) { scenarios.run(main, autostart: false, scene) }
 
 // A neutered cat that always comes, and a shy one that comes half the time. With one trap, the shy
 // one is caught on a quarter of all evenings.
-const rivals = "--bold 1 --bold-neutered 1 --bold-enters 80 --bold-reenters 100 "
+pub const rivals = "--bold 1 --bold-neutered 1 --bold-enters 80 --bold-reenters 100 "
   + "--shy 1 --shy-enters 50% --shy-reenters 2.5 --traps 1 --places 2"
 
 // The colony of README.md's examples. Five of its 12 cats are unneutered.
-const readme_colony = "--bold 8 --bold-neutered 6 --bold-enters 60 --bold-reenters 80 "
+pub const readme_colony = "--bold 8 --bold-neutered 6 --bold-enters 60 --bold-reenters 80 "
   + "--shy 4 --shy-neutered 1 --shy-enters 30 --shy-reenters 5"
 
 // Returns what a run prints, which has to succeed, with just `stderr` on standard error.
-fn output_of(arguments: Str, stderr: Str = "") -> Text {
+pub fn output_of(arguments: Str, stderr: Str = "") -> Text {
   run = run_command(arguments)
   expect (run.exit_code, run.stderr) == (0, stderr)
   run.stdout
 }
 
 // Returns the lines that a run prints, with one space between words, as the models write them.
-fn unaligned_lines_of(arguments: Str) -> List<Text> {
+pub fn unaligned_lines_of(arguments: Str) -> List<Text> {
   output_of(arguments).lines().map(line => line.words().list().join(" "))
 }
 
-fn expect_refusal(arguments: Str, message: Str) {
+pub fn expect_refusal(arguments: Str, message: Str) {
   expect run_command(arguments)
     == CommandResult { exit_code: 2, stderr: "lastcats: {message} (see --help)\n" }
 }
@@ -99,7 +98,7 @@ test "the odds are for the evenings that were asked for, even beyond the limit" 
 }
 
 // Returns the first column of the table of evenings, or none if there's no table.
-fn rows_in(output: Str) -> List<Text>? {
+pub fn rows_in(output: Str) -> List<Text>? {
   table = try output.cut_text("Places unused\n").1
   table.cut_text("\n\n").0.lines().map(line => copy line.trim().cut(' ').0)
 }
@@ -148,7 +147,7 @@ test "--exact gives the fractions for the evenings that were asked for" with sce
 }
 
 // Two bold cats and one shy one are unneutered. Only they come, and one is caught on each evening.
-const three_left = "--bold 3 --bold-neutered 1 --bold-enters 100 --bold-reenters 0 "
+pub const three_left = "--bold 3 --bold-neutered 1 --bold-enters 100 --bold-reenters 0 "
   + "--shy 3 --shy-neutered 2 --shy-enters 100 --shy-reenters 0 --traps 1 --places 1"
 
 test "the goal is the one that was asked for, from none of the cats to all" with scenarios {
@@ -488,149 +487,6 @@ test "a colony with no cats left to catch needs no evenings" with scenarios {
   })
 }
 
-test "the largest numbers of traps and places get exact figures" with scenarios {
-  most = Int.max_value()
-  colony = "--bold 1 --bold-enters 50 --shy 0 --shy-enters 0 --evenings 2"
-  with_tool(() => {
-    output = output_of("{colony} --traps {most} --places {most}")
-    expect output.contains("Expected unused appointments: 13835058055282163709.75")
-    expect output.contains("Odds with one more trap: 75.00%")
-  })
-}
-
-test "exactly 200 cats and a limit of exactly 365 evenings are accepted" with scenarios {
-  arguments = "--bold 150 --bold-neutered 148 --bold-enters 80 --bold-reenters 0 --shy 50 "
-    + "--shy-neutered 50 --shy-enters 0 --traps 2 --places 2 --max-evenings 365"
-  expected = """
-    Kind  Cats  Neutered  Enters a trap  After a capture
-    Bold   150       148            80%               0%
-    Shy     50        50             0%               0%
-
-    Each evening: 2 traps and 2 veterinary places.
-    Goal: catch 2 of 2 unneutered cats.
-
-    Evenings  Odds of goal  Cats caught  Places booked  Places unused
-           1        64.00%         1.60           2.00           0.40
-           2        92.16%         1.92           2.72           0.80
-
-    Suggested: 2 evenings, the fewest with a chance of at least 90%.
-
-    With 2 evenings:
-      Odds of reaching the goal: 92.16%
-      Expected unused appointments: 0.80
-
-    Another evening helps more than another trap:
-      Odds with one more trap: 92.16%
-      Odds with one more evening: 98.40%
-
-    """
-  with_tool(() => { expect output_of(arguments) == expected })
-}
-
-test "exactly 365 evenings are accepted, and the extra one is the 366th" with scenarios {
-  colony = "--bold 1 --bold-enters 50 --shy 0 --shy-enters 0 --traps 1 --places 1"
-  with_tool(() => {
-    output = output_of("{colony} --evenings 365 --exact")
-    expect rows_in(output)?.size == 365
-    expect output.ends_with("/{big.Nat.from_u64(2).pow(366)}\n")
-  })
-}
-
-const too_many_cats = "--bold and --shy add up to more than the limit of 200 cats"
-const too_long_a_limit = "--max-evenings is more than the limit of 365"
-const too_many_evenings = "--evenings is more than the limit of 365"
-
-// The required options, apart from --bold and --shy. The last value of an option is the one that's
-// used, so a test can give one of these again.
-const basics = "--bold-enters 80 --shy-enters 0 --traps 2 --places 2"
-
-test "one cat or one evening too many is refused" with scenarios {
-  with_tool(() => {
-    expect_refusal(
-      "{basics} --bold 150 --bold-neutered 148 --bold-reenters 0 --shy 51 --shy-neutered 51",
-      too_many_cats,
-    )
-    expect_refusal("{basics} --bold 201 --shy 0", too_many_cats)
-    expect_refusal("{basics} --bold 0 --shy 201", too_many_cats)
-    expect_refusal("{basics} --bold 2 --shy 0 --max-evenings 366", too_long_a_limit)
-    expect_refusal("{basics} --bold 2 --shy 0 --max-evenings 366 --evenings 1", too_long_a_limit)
-    expect_refusal("{basics} --bold 2 --shy 0 --evenings 366", too_many_evenings)
-  })
-}
-
-test "a refusal names every option at fault and its limit, however large they are" with scenarios {
-  huge = each("1000", "{Int.max_value()}", "18446744073709551617", "9".repeat(6000))
-  with_tool(() => {
-    expect_refusal("{basics} --bold {huge} --shy {huge}", too_many_cats)
-    expect_refusal("{basics} --bold {huge} --bold-neutered {huge} --shy 0", too_many_cats)
-    expect_refusal(
-      "{basics} --bold 0 --shy {huge} --shy-neutered {huge} --goal {huge}",
-      too_many_cats,
-    )
-    expect_refusal("{basics} --bold 2 --shy 0 --max-evenings {huge}", too_long_a_limit)
-    expect_refusal("{basics} --bold 2 --shy 0 --evenings {huge}", too_many_evenings)
-    expect_refusal(
-      "{basics} --bold {huge} --shy 0 --max-evenings {huge} --evenings {huge}",
-      "{too_many_cats}; {too_long_a_limit}; {too_many_evenings}",
-    )
-  })
-}
-
-test "a negative number can't bring a colony under the limit" with scenarios {
-  with_tool(() => {
-    expect_refusal("{basics} --bold 300 --shy -100", "--shy must be at least 0, and not too large")
-  })
-}
-
-test "each count is refused by name if it's negative or isn't a number" with scenarios {
-  option = each("bold", "bold-neutered", "shy", "shy-neutered", "goal", "max-evenings", "evenings")
-  with_tool(() => {
-    arguments = "{basics} --bold 2 --shy 1 --{option}"
-    expect_refusal("{arguments} -1", "--{option} must be at least 0, and not too large")
-    expect_refusal("{arguments} 1.5", "--{option} has to be an integer")
-  })
-}
-
-test "options that make no sense are refused" with scenarios {
-  (arguments, message) = each(
-    ("--traps 1 --places 1 --bold-neutered 3", "--bold-neutered is more than --bold"),
-    ("--traps 1 --places 1 --shy-neutered 2", "--shy-neutered is more than --shy"),
-    (
-      "--traps 1 --places 1 --bold-neutered 1 --goal 3",
-      "--goal is more than the number of unneutered cats",
-    ),
-    (
-      "--traps 1 --places 1 --shy-neutered 1 --goal 3",
-      "--goal is more than the number of unneutered cats",
-    ),
-    ("--traps 1 --places 1 --goal 4", "--goal is more than the number of unneutered cats"),
-    ("--traps 1 --places 1 --goal -1", "--goal must be at least 0, and not too large"),
-    (
-      "--traps 1 --places 1 --chance 101",
-      "--chance must be a percentage from 0 to 100, with at most two decimals",
-    ),
-    ("--traps 1 --places 1 --evenings -1", "--evenings must be at least 0, and not too large"),
-    ("--traps 0 --places 1", "--traps must be at least 1"),
-    ("--traps 1 --places 0", "--places must be at least 1"),
-    ("--traps 1", "--places is needed"),
-    ("--places 1", "--traps is needed"),
-  )
-
-  with_tool(() => {
-    expect_refusal("--bold 2 --bold-enters 70 --shy 1 --shy-enters 20 {arguments}", message)
-  })
-}
-
-test "a kind's chance is needed even if it has no cats" with scenarios {
-  (given, missing) = each(("bold", "shy"), ("shy", "bold"))
-  with_tool(() => {
-    expect_refusal(
-      "--{given} 1 --{given}-enters 50 --{missing} 0 --traps 1 --places 1",
-      "--{missing}-enters is needed",
-    )
-  })
-}
-
 test "a cost starts a search, and traps are paid for even if no evening is held" with scenarios {
   arguments = "--bold 3 --bold-neutered 3 --bold-enters 60 --shy 0 --shy-enters 0 --traps 2 "
     + "--places 1 --trap-cost 1000000 --evening-cost 5"
@@ -693,18 +549,6 @@ test "each cost is paid for its own thing, and --exact ends with the total" with
   })
 }
 
-test "a cost that breaks the rules is refused by name" with scenarios {
-  option = each("--trap-cost", "--evening-cost", "--unused-cost")
-  with_tool(() => {
-    for amount in ["-1", "1000000.01", "0.001", "1.500", "5%", "free"] {
-      expect_refusal(
-        "{basics} --bold 2 --shy 1 {option} {amount}",
-        "{option} must be an amount from 0 to 1000000, with at most two decimals",
-      )
-    }
-  })
-}
-
 test "a search prints its tables, the cheapest plan and that plan's report" with scenarios {
   arguments = "{readme_colony} --traps 4-5 --places 1-2 --goal 4 --chance 80 --max-evenings 7 "
     + "--trap-cost 200 --evening-cost 150 --unused-cost 100"
@@ -757,74 +601,6 @@ test "a range of one number starts a search" with scenarios {
   range = each("--traps 1-1", "--places 2-2")
   with_tool(() => {
     expect output_of("{rivals} {range}") == output_of("{rivals} --trap-cost 0")
-  })
-}
-
-test "a range that runs backward, lacks an end or starts below 1 is refused" with scenarios {
-  option = each("--traps", "--places")
-  with_tool(() => {
-    for (range, complaint) in [
-      ("3-2", "has a range that runs backward"),
-      ("1-0", "has a range that runs backward"),
-      ("18446744073709551617-1", "has a range that runs backward"),
-      ("3-", "has to be an integer, or a range such as 4-10"),
-      ("-3", "must be at least 1"),
-      ("0-3", "must be at least 1"),
-      ("-1-3", "must be at least 1"),
-    ] {
-      expect_refusal("{basics} --bold 3 --shy 1 {option} {range}", "{option} {complaint}")
-    }
-  })
-}
-
-const too_many_plans = "--traps and --places make more than the limit of 100 plans"
-
-test "exactly 100 plans are accepted" with scenarios {
-  (traps, places) = each(("1-100", "7"), ("7", "1-100"), ("11-20", "21-30"))
-  with_tool(() => {
-    output = output_of("{rivals} --traps {traps} --places {places}")
-    expect output.cut_text("\n\n").0.lines().size == 2 + 100
-  })
-}
-
-test "more than 100 plans are refused, however wide the ranges" with scenarios {
-  most = Int.max_value()
-  huge = "9".repeat(6000)
-  with_tool(() => {
-    for (traps, places) in [
-      ("1-101", "1"),
-      ("1", "1-101"),
-      ("1-17", "1-6"),
-      ("1-4294967296", "1-4294967296"),
-      ("1-{most}", "1-{most}"),
-    ] {
-      expect_refusal("{basics} --bold 3 --shy 1 --traps {traps} --places {places}", too_many_plans)
-    }
-
-    expect_refusal(
-      "{basics} --bold 201 --shy 0 --traps 1-{huge} --places 1-{huge}",
-      "{too_many_cats}; --traps is out of range; --places is out of range; {too_many_plans}",
-    )
-  })
-}
-
-test "traps and places can reach the largest number, but can't go beyond it" with scenarios {
-  option = each("--traps", "--places")
-  most = Int.max_value()
-  with_tool(() => {
-    expect output_of("{rivals} {option} {most - 1}-{most}").contains("{most}  ")
-    for value in ["9223372036854775808", "{most}-9223372036854775808"] {
-      expect_refusal("{basics} --bold 3 --shy 1 {option} {value}", "{option} is out of range")
-    }
-  })
-}
-
-test "a range that runs backward can't bring a search under the limit" with scenarios {
-  with_tool(() => {
-    expect_refusal(
-      "{basics} --bold 3 --shy 1 --traps 1-1000 --places 3-2",
-      "--places has a range that runs backward",
-    )
   })
 }
 
@@ -1759,22 +1535,6 @@ test "a run warns just if it's large, on both sides of each limit" with scenario
         expect (run.exit_code, run.stderr) == (0, if left > most { large_run } else { "" })
       }
     }
-  })
-}
-
-test "a large command that's refused gets only its refusal" with scenarios {
-  with_tool(() => {
-    expect_refusal("{basics} --bold 201 --shy 0", too_many_cats)
-    expect_refusal("{basics} --bold 60 --shy 0 --evenings 366", too_many_evenings)
-    expect_refusal("{basics} --bold 60 --shy 0 --traps 1-101", too_many_plans)
-    expect_refusal(
-      "{basics} --bold 60 --shy 1 --shy-neutered 2",
-      "--shy-neutered is more than --shy",
-    )
-    expect_refusal(
-      "{basics} --bold 60 --shy 0 --goal 61",
-      "--goal is more than the number of unneutered cats",
-    )
   })
 }
 
