@@ -101,6 +101,91 @@ test "a plan is only almost as close if its cats caught print alike too" with sc
   with_tool(() => { expect output_of(arguments) == expected })
 }
 
+test "a plan at 0.00% isn't almost as close as one at <0.01%" with scenarios {
+  arguments = "--bold 2 --bold-enters 0.5% --shy 0 --shy-enters 0 --traps 1-3 --places 1-2 "
+    + "--max-evenings 1 --trap-cost 10 --unused-cost 1"
+  expected = """
+    Plans that fall short, closest first:
+    Traps  Places  Evenings  Odds of goal  Cats caught  Places unused   Cost
+        2       2         1        <0.01%         0.01           1.99  21.99
+        3       2         1        <0.01%         0.01           1.99  31.99
+        1       1         1         0.00%         0.01           0.99  10.99
+        1       2         1         0.00%         0.01           1.99  11.99
+        2       1         1         0.00%         0.01           0.99  20.99
+        3       1         1         0.00%         0.01           0.99  30.99
+
+    Closest plan: 2 traps and 2 veterinary places.
+      Expected evenings held: 1.00
+      Expected cost: 21.99
+
+    Kind  Cats  Neutered  Enters a trap  After a capture
+    Bold     2         0           0.5%             0.5%
+    Shy      0         0             0%               0%
+
+    Each evening: 2 traps and 2 veterinary places.
+    Goal: catch 2 of 2 unneutered cats.
+
+    Evenings  Odds of goal  Cats caught  Places booked  Places unused
+           1        <0.01%         0.01           2.00           1.99
+
+    No suggestion: no number of evenings up to 1 has a chance of at least 90%.
+
+    With 1 evening:
+      Odds of reaching the goal: <0.01%
+      Expected unused appointments: 1.99
+
+    Another evening helps more than another trap:
+      Odds with one more trap: <0.01%
+      Odds with one more evening: <0.01%
+      The difference is too small to show.
+
+    """
+  with_tool(() => { expect output_of(arguments) == expected })
+}
+
+test "the traps that are almost as close have a thousands separator" with scenarios {
+  arguments = "--bold 2 --bold-enters 99.99 --shy 0 --shy-enters 0 --traps 1000-1001 --places 1-2 "
+    + "--chance 100 --max-evenings 3 --trap-cost 2.5 --evening-cost 10 --unused-cost 100000"
+  expected = """
+    Plans that fall short, closest first:
+    Traps  Places  Evenings  Odds of goal  Cats caught  Places unused     Cost
+     1000       2         3        99.99%         2.00           0.00  2550.00
+     1001       2         3        99.99%         2.00           0.00  2552.50
+     1000       1         3        99.99%         2.00           0.00  2530.00
+     1001       1         3        99.99%         2.00           0.00  2532.50
+
+    Closest plan: 1,000 traps and 2 veterinary places.
+      Expected evenings held: 1.00
+      Expected cost: 2550.00
+      Almost as close for less: 1,000 traps and 1 veterinary place, at 2530.00.
+
+    Kind  Cats  Neutered  Enters a trap  After a capture
+    Bold     2         0         99.99%           99.99%
+    Shy      0         0             0%               0%
+
+    Each evening: 1,000 traps and 2 veterinary places.
+    Goal: catch 2 of 2 unneutered cats.
+
+    Evenings  Odds of goal  Cats caught  Places booked  Places unused
+           1        99.98%         2.00           2.00           0.00
+           2        99.99%         2.00           2.00           0.00
+           3        99.99%         2.00           2.00           0.00
+
+    No suggestion: no number of evenings up to 3 has a chance of at least 100%.
+
+    With 3 evenings:
+      Odds of reaching the goal: 99.99%
+      Expected unused appointments: 0.00
+
+    Another evening helps more than another trap:
+      Odds with one more trap: 99.99%
+      Odds with one more evening: 99.99%
+      The difference is too small to show.
+
+    """
+  with_tool(() => { expect output_of(arguments) == expected })
+}
+
 test "of tied plans the first is almost as close, and --exact adds nothing" with scenarios {
   arguments = "--bold 3 --bold-neutered 1 --bold-enters 95 --bold-reenters 10 --shy 0 "
     + "--shy-enters 0 --traps 2-3 --places 1-2 --chance 100 --max-evenings 6 --trap-cost 2.5 "

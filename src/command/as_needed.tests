@@ -73,6 +73,41 @@ test "as needed, the last evening books just the cats that are left" with scenar
   with_tool(() => { expect output_of(arguments) == expected })
 }
 
+test "as needed, the comparison's plans book for a goal that isn't every cat" with scenarios {
+  arguments = "--bold 4 --bold-neutered 1 --bold-enters 80 --bold-reenters 50 --shy 2 "
+    + "--shy-enters 30 --traps 4 --places 3 --goal 4 --chance 50 --book-as-needed --exact"
+  expected = """
+    Kind  Cats  Neutered  Enters a trap  After a capture
+    Bold     4         1            80%              50%
+    Shy      2         0            30%              30%
+
+    Each evening: 4 traps and up to 3 veterinary places.
+    Goal: catch 4 of 5 unneutered cats.
+
+    Evenings  Odds of goal  Cats caught  Places booked  Places unused
+           1         0.00%         2.66           3.00           0.34
+           2        63.04%         3.60           4.34           0.74
+
+    Suggested: 2 evenings, the fewest with a chance of at least 50%.
+
+    With 2 evenings:
+      Odds of reaching the goal: 63.04%
+      Expected unused appointments: 0.74
+
+    Another evening helps more than another trap:
+      Odds with one more trap: 64.12%
+      Odds with one more evening: 84.78%
+
+    As exact fractions:
+      Odds of reaching the goal: 98506629/156250000
+      Expected unused appointments: 115405199/156250000
+      Odds with one more trap: 50094/78125
+      Odds with one more evening: 13246905405993/15625000000000
+
+    """
+  with_tool(() => { expect output_of(arguments) == expected })
+}
+
 test "as needed, a goal of 0 books nothing" with scenarios {
   arguments = "--bold 2 --bold-neutered 2 --bold-enters 50 --shy 0 --shy-enters 0 --traps 2 "
     + "--places 2 --evenings 1 --book-as-needed"

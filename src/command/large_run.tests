@@ -138,3 +138,41 @@ test "21 unneutered cats and a limit of 61 evenings make a large run" with scena
     """
   with_tool(() => { expect output_of(arguments, stderr: large_run) == expected })
 }
+
+test "21 unneutered cats and --evenings 61 make a large run, despite a low limit" with scenarios {
+  arguments = "--bold 21 --bold-enters 100 --bold-reenters 0 --shy 0 --shy-enters 0 --traps 7 "
+    + "--places 7 --max-evenings 2 --evenings 61"
+  opening = """
+    Kind  Cats  Neutered  Enters a trap  After a capture
+    Bold    21         0           100%               0%
+    Shy      0         0             0%               0%
+
+    Each evening: 7 traps and 7 veterinary places.
+    Goal: catch 21 of 21 unneutered cats.
+
+    Evenings  Odds of goal  Cats caught  Places booked  Places unused
+           1         0.00%         7.00           7.00           0.00
+           2         0.00%        14.00          14.00           0.00
+
+    """
+  later_rows = List.filled_by(59, at => {
+    "{"{at + 3}".pad_start(8)}       100.00%        21.00          21.00           0.00\n"
+  })
+
+  ending = """
+
+    No suggestion: no number of evenings up to 2 has a chance of at least 90%.
+
+    With 61 evenings:
+      Odds of reaching the goal: 100.00%
+      Expected unused appointments: 0.00
+
+    Neither another trap nor another evening helps:
+      Odds with one more trap: 100.00%
+      Odds with one more evening: 100.00%
+
+    """
+  with_tool(() => {
+    expect output_of(arguments, stderr: large_run) == opening + later_rows.join("") + ending
+  })
+}

@@ -61,6 +61,17 @@ test "a range that runs backward, lacks an end or starts below 1 is refused" wit
   })
 }
 
+test "a cost of 1.500 is refused, since in Turkey that's how 1500 is written" with scenarios {
+  arguments =
+    "--bold 3 --bold-enters 60 --shy 1 --shy-enters 20 --traps 2 --places 1 " + "--trap-cost 1.500"
+  with_tool(() => {
+    expect_refusal(
+      arguments,
+      "--trap-cost must be an amount from 0 to 1000000, with at most two decimals",
+    )
+  })
+}
+
 // A command that's beyond the limits.
 
 test "one cat or one evening too many is refused" with scenarios {
@@ -158,6 +169,22 @@ test "options that make no sense are refused" with scenarios {
 }
 
 // Which complaint comes first.
+
+test "a value that's too low is refused before a colony that's too large" with scenarios {
+  arguments = "--bold 300 --bold-enters 60 --shy 1 --shy-enters 20 --traps 2 --places 1 --goal -1"
+  with_tool(() => expect_refusal(arguments, "--goal must be at least 0, and not too large"))
+}
+
+test "every broken limit is named, before there are too many neutered cats" with scenarios {
+  arguments = "--bold 201 --bold-neutered 300 --bold-enters 60 --shy 0 --shy-enters 20 "
+    + "--traps 1-9223372036854775808 --places 1 --evenings 366"
+  with_tool(() => {
+    expect_refusal(
+      arguments,
+      "{too_many_cats}; {too_many_evenings}; --traps is out of range; {too_many_plans}",
+    )
+  })
+}
 
 test "a negative number can't bring a colony under the limit" with scenarios {
   with_tool(() => {

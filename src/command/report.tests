@@ -1,6 +1,6 @@
 // The report for one plan: its layout, its evenings and the fractions of --exact.
 import server/scenarios
-import ../main { output_of, rivals, rows_in, unaligned_lines_of, with_tool }
+import ../main { output_of, readme_colony, rivals, rows_in, unaligned_lines_of, with_tool }
 import ../model_report { Question }
 
 test "a report has the colony, the evenings, the suggestion and the comparison" with scenarios {
@@ -29,6 +29,40 @@ test "a report has the colony, the evenings, the suggestion and the comparison" 
 
     """
   with_tool(() => { expect output_of("{rivals} --chance 50") == expected })
+}
+
+test "README.md's first example prints the report that it shows" with scenarios {
+  arguments = "{readme_colony} --traps 4 --places 2 --goal 4 --chance 80"
+  expected = """
+    Kind  Cats  Neutered  Enters a trap  After a capture
+    Bold     8         6            60%              80%
+    Shy      4         1            30%               5%
+
+    Each evening: 4 traps and 2 veterinary places.
+    Goal: catch 4 of 5 unneutered cats.
+
+    Evenings  Odds of goal  Cats caught  Places booked  Places unused
+           1         0.00%         1.12           2.00           0.88
+           2         3.07%         1.97           4.00           2.03
+           3        16.25%         2.61           5.94           3.33
+           4        33.81%         3.07           7.61           4.55
+           5        50.51%         3.39           8.94           5.55
+           6        64.18%         3.61           9.93           6.32
+           7        74.53%         3.75          10.64           6.89
+           8        82.06%         3.85          11.15           7.30
+
+    Suggested: 8 evenings, the fewest with a chance of at least 80%.
+
+    With 8 evenings:
+      Odds of reaching the goal: 82.06%
+      Expected unused appointments: 7.30
+
+    Another trap helps more than another evening:
+      Odds with one more trap: 91.74%
+      Odds with one more evening: 87.42%
+
+    """
+  with_tool(() => { expect output_of(arguments) == expected })
 }
 
 test "every line of the report is the model's" (question: Question) with scenarios {
