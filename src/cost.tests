@@ -1,6 +1,5 @@
-import ./forecast { Effort, Forecast }
-import ./model
-import ./samples { Sample, Spare, colony_of, habits }
+import ./forecast { Effort, outlook_after }
+import ./samples { colony_of, habits }
 
 fn cents_in(text: Str) -> Int? { Price.read(text)?.cents }
 
@@ -23,12 +22,6 @@ test cents_in {
 }
 
 test "a price reads back as it's printed" (price: Price) { expect Price.read("{price}") == price }
-
-fn outlook_after(effort: Effort, evenings: Int) -> Outlook {
-  var forecast = Forecast(effort)
-  for _ in 0..evenings { forecast.add_evening() }
-  forecast.outlook()
-}
 
 // One cat that's caught on half of all evenings, with 3 traps and 2 places. If two evenings are
 // allowed, 1.5 are held, and 2.25 places are unused.
@@ -56,10 +49,4 @@ test cost_of {
   0, 0, 100, 2     => "9/4"
   1, 1, 1, 2       => "27/400"
   100, 100, 100, 0 => "3"
-}
-
-test "the evenings held are those that the model counts" (sample: Sample, evenings: Spare) {
-  totals = model.follow(sample.cats(), sample.traps, sample.booking(), sample.goal(), evenings)
-  held = outlook_after(sample.effort(), evenings).held
-  expect held.compare(Fraction { numerator: totals.held, denominator: totals.denominator }) == 0
 }

@@ -1,8 +1,7 @@
 import random
-import ./model
-import ./samples { Few, Sample, colony_of, habits }
+import ./samples { Few, Sample, Spare, colony_of, habits }
 
-fn outlook_after(effort: Effort, evenings: Int) -> Outlook {
+pub fn outlook_after(effort: Effort, evenings: Int) -> Outlook {
   var forecast = Forecast(effort)
   for _ in 0..evenings { forecast.add_evening() }
   forecast.outlook()
@@ -83,11 +82,17 @@ test "booking as needed keeps the odds and the evenings, and leaves no more plac
 }
 
 test "a forecast is that of following each cat" (sample: Sample, evenings: Few) {
-  totals = model.follow(sample.cats(), sample.traps, sample.booking(), sample.goal(), evenings)
+  totals = sample.model_totals(evenings)
   expected = [totals.done, totals.caught, totals.booked, totals.unused].map(
     numerator => Fraction { numerator, denominator: totals.denominator }.exact_text()
   )
   expect outlook_after(sample.effort(), evenings).figures() == expected.join(" ")
+}
+
+test "the evenings held are those that the model counts" (sample: Sample, evenings: Spare) {
+  totals = sample.model_totals(evenings)
+  held = outlook_after(sample.effort(), evenings).held
+  expect held.compare(Fraction { numerator: totals.held, denominator: totals.denominator }) == 0
 }
 
 // Acts out six evenings for a colony that's too large for the model, and returns the cats caught.

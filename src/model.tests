@@ -60,10 +60,6 @@ data Story { cats: List<Cat>, caught: Int = 0, booked: Int = 0, unused: Int = 0,
 // The number that's given as --places, and whether --book-as-needed is given too.
 pub data Booking { places: Int, is_as_needed: Bool }
 
-pub fn follow(cats: [Cat], traps: Int, booking: Booking, goal: Int, evenings: Int) -> Totals {
-  history(cats, traps, booking, goal, evenings)[evenings]
-}
-
 // Returns the totals after no evenings, one evening and so on.
 pub fn history(
   cats: [Cat],

@@ -3,7 +3,7 @@
 import big { Nat }
 import ./model { Totals }
 import ./percent { Hundredths }
-import ./samples { Few, Sample }
+import ./samples { Sample }
 
 pub type Evenings = Int where 0 <= it <= 3
 
@@ -36,11 +36,11 @@ pub fn Question.arguments(self) -> Text {
 }
 
 pub fn Question.report(self) -> List<Text> {
-  history = @history(@sample.traps, max(@max_evenings, @evenings else 0) + 1)
+  history = @sample.model_history(max(@max_evenings, @evenings else 0) + 1)
   suggested = history[..@max_evenings + 1].find_where(totals => @is_enough(totals))
   evenings = @evenings else suggested else @max_evenings
   planned = history[evenings]
-  with_trap = @history(@sample.traps + 1, evenings)[evenings]
+  with_trap = @sample.model_totals(evenings, more_traps: 1)
   with_evening = history[evenings + 1]
   is_out_of_reach = with_trap.done.is_zero() and with_evening.done.is_zero()
   catches: List<(Text, Totals)> = [
@@ -94,11 +94,6 @@ pub fn Question.report(self) -> List<Text> {
   }
 
   lines
-}
-
-// Returns the totals after no evenings, one evening and so on.
-pub fn Question.history(self, traps: Int, evenings: Int) -> List<Totals> {
-  model.history(@sample.cats(), traps, @sample.booking(), @sample.goal(), evenings)
 }
 
 pub fn Question.is_enough(self, totals: Totals) -> Bool {

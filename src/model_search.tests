@@ -72,7 +72,7 @@ fn in_order(a: Few, b: Few) -> (Few, Few) { (min(a, b), max(a, b)) }
 
 fn SearchQuestion.run(self, traps: Few, places: Few) -> Run {
   question = Question { ..@question, sample: Sample { ..@question.sample, traps, places } }
-  history = question.history(traps, max(question.max_evenings, question.evenings else 0))
+  history = question.sample.model_history(max(question.max_evenings, question.evenings else 0))
   evenings = question.evenings
     else history[..question.max_evenings + 1].find_where(totals => question.is_enough(totals))
     else question.max_evenings

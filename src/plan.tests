@@ -1,6 +1,5 @@
 import tasks
 import ./fraction { Fraction, nat }
-import ./model
 import ./percent { Hundredths }
 import ./report
 import ./samples { Sample, Spare, colony_of, habits }
@@ -41,7 +40,7 @@ test "the suggestion is the first that's enough in the model" (
   max_evenings = 1 + extra_evenings
   wanted = Fraction { numerator: nat(chance.hundredths), denominator: nat(10_000) }
   expected = List.filled_by(max_evenings + 1, evenings => evenings).find_where(evenings => {
-    totals = model.follow(sample.cats(), sample.traps, sample.booking(), sample.goal(), evenings)
+    totals = sample.model_totals(evenings)
     totals.done.mul(wanted.denominator).compare(wanted.numerator.mul(totals.denominator)) >= 0
   })
 
@@ -50,8 +49,8 @@ test "the suggestion is the first that's enough in the model" (
   expect plan.suggested == expected
 }
 
-fn model_odds(sample: Sample, traps: Int, evenings: Int) -> Text {
-  totals = model.follow(sample.cats(), traps, sample.booking(), sample.goal(), evenings)
+fn model_odds(sample: Sample, evenings: Int, more_traps: Int = 0) -> Text {
+  totals = sample.model_totals(evenings, more_traps)
   Fraction { numerator: totals.done, denominator: totals.denominator }.exact_text()
 }
 
@@ -59,8 +58,8 @@ test "another trap and another evening have the model's odds" (sample: Sample, e
   chance = Percent { hundredths: 9000 }
   request = Request { effort: sample.effort(), chance, max_evenings: 3, evenings }
   advice = Plan(Draft(request)).advice
-  expect advice.with_trap.exact_text() == model_odds(sample, sample.traps + 1, evenings)
-  expect advice.with_evening.exact_text() == model_odds(sample, sample.traps, evenings + 1)
+  expect advice.with_trap.exact_text() == model_odds(sample, evenings, more_traps: 1)
+  expect advice.with_evening.exact_text() == model_odds(sample, evenings + 1)
 }
 
 test "looking through 1,000 evenings for a chance that's out of reach takes little memory" {

@@ -2,7 +2,7 @@
 import ./colony { Colony, Group }
 import ./evening { Habits, Readiness }
 import ./forecast { Effort }
-import ./model { Booking, Cat }
+import ./model { Booking, Cat, Totals }
 import ./percent { Hundredths, Percent }
 import ./traps { Resources }
 
@@ -48,10 +48,6 @@ pub fn Sample.colony(self) -> Colony {
 
 pub fn Sample.resources(self) -> Resources { Resources { traps: @traps, places: @places } }
 
-pub fn Sample.booking(self) -> Booking {
-  Booking { places: @places, is_as_needed: @books_as_needed }
-}
-
 pub fn Sample.cats(self) -> List<Cat> {
   @members.map(member => {
     chances = if member.is_bold { @habits.bold } else { @habits.shy }
@@ -66,6 +62,16 @@ pub fn Sample.cats(self) -> List<Cat> {
 
 pub fn Sample.goal(self) -> Int {
   max(@members.count(cat => not cat.is_neutered) - @cats_to_spare, 0)
+}
+
+// Returns the model's totals after no evenings, one evening and so on.
+pub fn Sample.model_history(self, evenings: Int, more_traps: Int = 0) -> List<Totals> {
+  booking = Booking { places: @places, is_as_needed: @books_as_needed }
+  model.history(@cats(), @traps + more_traps, booking, @goal(), evenings)
+}
+
+pub fn Sample.model_totals(self, evenings: Int, more_traps: Int = 0) -> Totals {
+  @model_history(evenings, more_traps)[evenings]
 }
 
 pub fn Sample.effort(self) -> Effort {

@@ -1,10 +1,7 @@
 #!/bin/sh
 # Tests --book-as-needed at the limits, in the built program, $PROGRAM. It runs in an empty folder.
 set -eu
-
-expect_text() {
-  grep -qF -- "$1" out || { echo "expected '$1', but got: $(cat out)"; exit 1; }
-}
+. "$(dirname "$0")/helpers.sh"
 
 # Half of 200 cats come on average, but only the goal's 100 have places. The unused ones average
 # 50 * C(200, 100) / 2^200.

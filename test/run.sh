@@ -1,10 +1,7 @@
 #!/bin/sh
 # Tests the built program, $PROGRAM. It runs in an empty folder.
 set -eu
-
-expect_text() {
-  grep -qF -- "$1" out || { echo "expected '$1', but got: $(cat out)"; exit 1; }
-}
+. "$(dirname "$0")/helpers.sh"
 
 "$PROGRAM" --help > out
 expect_text "usage: lastcats"
