@@ -1,6 +1,6 @@
 import ./fraction { Fraction }
 import ./model
-import ./samples { Sample, Spare, colony_of, habits }
+import ./samples { ExtraTrapsOrPlaces, Sample, colony_of, habits }
 import ./tally_model
 
 // Lists each catch as its bold cats, its shy cats and its odds.
@@ -28,7 +28,10 @@ test "spare traps catch no more cats than there are places" {
     == "0+1:1/3 1+0:2/3"
 }
 
-test "an evening's odds are those of following each cat" (sample: Sample, unbooked: Spare) {
+test "an evening's odds are those of following each cat" (
+  sample: Sample,
+  unbooked: ExtraTrapsOrPlaces,
+) {
   colony = sample.colony()
   var expected = Map<Catch, Nat>()
   for cats, weight in model.one_evening(sample.cats(), sample.traps, sample.places) {
@@ -64,9 +67,9 @@ fn expect_tallied_odds(start: Colony, colony: Colony, chances: Habits, resources
   }
 }
 
-type Several = Int where 0 <= it <= 3
-type Many = Int where 1 <= it <= 12
-data Kind { unneutered: Several, newly_neutered: Bool, neutered: Several }
+type CatsUpTo3 = Int where 0 <= it <= 3
+type TrapsOrPlacesUpTo12 = Int where 1 <= it <= 12
+data Kind { unneutered: CatsUpTo3, newly_neutered: Bool, neutered: CatsUpTo3 }
 
 fn Kind.at_start(self) -> (Size, Size) {
   (@unneutered + @neutered + if @newly_neutered { 1 } else { 0 }, @neutered)
@@ -78,8 +81,8 @@ test "the odds for up to 14 cats are those of keeping a tally" (
   bold: Kind,
   shy: Kind,
   chances: Habits,
-  traps: Many,
-  places: Many,
+  traps: TrapsOrPlacesUpTo12,
+  places: TrapsOrPlacesUpTo12,
 ) {
   expect_tallied_odds(
     colony_of(bold.at_start(), shy.at_start()),

@@ -1,5 +1,5 @@
 import random
-import ./samples { Few, Sample, Spare, colony_of, habits }
+import ./samples { Evenings, Sample, colony_of, habits }
 
 pub fn outlook_after(effort: Effort, evenings: Int) -> Outlook {
   var forecast = Forecast(effort)
@@ -62,16 +62,17 @@ test "as needed, no cat is caught beyond the goal, since it would have no place"
   expect outlook_after(Effort { ..in_full, books_as_needed: true }, 1).figures() == "7/8 7/8 1 1/8"
 }
 
-type Several = Int where 0 <= it <= 12
+type CatsUpTo12 = Int where 0 <= it <= 12
+type EveningsFrom1 = Int where 1 <= it <= 4
 
 test "booking as needed keeps the odds and the evenings, and leaves no more places unused" (
-  bold: Several,
-  shy: Several,
-  neutered: Several,
+  bold: CatsUpTo12,
+  shy: CatsUpTo12,
+  neutered: CatsUpTo12,
   chances: Habits,
   resources: Resources,
-  goal: Several,
-  evenings: Few,
+  goal: CatsUpTo12,
+  evenings: EveningsFrom1,
 ) {
   colony = colony_of((bold + neutered, neutered), (shy, 0))
   effort = Effort { colony, habits: chances, resources, goal }
@@ -81,7 +82,7 @@ test "booking as needed keeps the odds and the evenings, and leaves no more plac
   expect as_needed.unused.compare(in_full.unused) <= 0
 }
 
-test "a forecast is that of following each cat" (sample: Sample, evenings: Few) {
+test "a forecast is that of following each cat" (sample: Sample, evenings: EveningsFrom1) {
   totals = sample.model_totals(evenings)
   expected = [totals.done, totals.caught, totals.booked, totals.unused].map(
     numerator => Fraction { numerator, denominator: totals.denominator }.exact_text()
@@ -89,7 +90,7 @@ test "a forecast is that of following each cat" (sample: Sample, evenings: Few) 
   expect outlook_after(sample.effort(), evenings).figures() == expected.join(" ")
 }
 
-test "the evenings held are those that the model counts" (sample: Sample, evenings: Spare) {
+test "the evenings held are those that the model counts" (sample: Sample, evenings: Evenings) {
   totals = sample.model_totals(evenings)
   held = outlook_after(sample.effort(), evenings).held
   expect held.compare(Fraction { numerator: totals.held, denominator: totals.denominator }) == 0

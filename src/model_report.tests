@@ -3,9 +3,7 @@
 import big { Nat }
 import ./model { Totals }
 import ./percent { Hundredths }
-import ./samples { Sample }
-
-pub type Evenings = Int where 0 <= it <= 3
+import ./samples { Evenings, Sample }
 
 // All that a user can ask for.
 pub data Question {

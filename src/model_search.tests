@@ -4,13 +4,13 @@ import big { Nat }
 import ./cost { Cents }
 import ./model { Totals }
 import ./model_report { Question, average, exact, odds, times, two_places, typed }
-import ./samples { Few, Sample }
+import ./samples { Sample, TrapsOrPlaces }
 
 // The ranges run between the question's own traps and places and these.
 pub data SearchQuestion {
   question: Question,
-  other_traps: Few,
-  other_places: Few,
+  other_traps: TrapsOrPlaces,
+  other_places: TrapsOrPlaces,
   trap_cost: Cents?,
   evening_cost: Cents?,
   unused_cost: Cents?,
@@ -64,13 +64,19 @@ pub fn SearchQuestion.report(self) -> List<Text> {
   lines
 }
 
-fn SearchQuestion.traps(self) -> (Few, Few) { in_order(@question.sample.traps, @other_traps) }
+fn SearchQuestion.traps(self) -> (TrapsOrPlaces, TrapsOrPlaces) {
+  in_order(@question.sample.traps, @other_traps)
+}
 
-fn SearchQuestion.places(self) -> (Few, Few) { in_order(@question.sample.places, @other_places) }
+fn SearchQuestion.places(self) -> (TrapsOrPlaces, TrapsOrPlaces) {
+  in_order(@question.sample.places, @other_places)
+}
 
-fn in_order(a: Few, b: Few) -> (Few, Few) { (min(a, b), max(a, b)) }
+fn in_order(a: TrapsOrPlaces, b: TrapsOrPlaces) -> (TrapsOrPlaces, TrapsOrPlaces) {
+  (min(a, b), max(a, b))
+}
 
-fn SearchQuestion.run(self, traps: Few, places: Few) -> Run {
+fn SearchQuestion.run(self, traps: TrapsOrPlaces, places: TrapsOrPlaces) -> Run {
   question = Question { ..@question, sample: Sample { ..@question.sample, traps, places } }
   history = question.sample.model_history(max(question.max_evenings, question.evenings else 0))
   evenings = question.evenings

@@ -2,7 +2,7 @@ import tasks
 import ./fraction { Fraction, nat }
 import ./percent { Hundredths }
 import ./report
-import ./samples { Sample, Spare, colony_of, habits }
+import ./samples { Evenings, Sample, colony_of, habits }
 import ./traps { Resources }
 
 // One cat that's caught on half of all evenings, so the odds go 50%, 75%, 87.5% and so on.
@@ -35,9 +35,8 @@ test plan_for {
 test "the suggestion is the first that's enough in the model" (
   sample: Sample,
   chance: Percent,
-  extra_evenings: Spare,
+  max_evenings: Evenings,
 ) {
-  max_evenings = 1 + extra_evenings
   wanted = Fraction { numerator: nat(chance.hundredths), denominator: nat(10_000) }
   expected = List.filled_by(max_evenings + 1, evenings => evenings).find_where(evenings => {
     totals = sample.model_totals(evenings)
@@ -54,7 +53,7 @@ fn model_odds(sample: Sample, evenings: Int, more_traps: Int = 0) -> Text {
   Fraction { numerator: totals.done, denominator: totals.denominator }.exact_text()
 }
 
-test "another trap and another evening have the model's odds" (sample: Sample, evenings: Spare) {
+test "another trap and another evening have the model's odds" (sample: Sample, evenings: Evenings) {
   chance = Percent { hundredths: 9000 }
   request = Request { effort: sample.effort(), chance, max_evenings: 3, evenings }
   advice = Plan(Draft(request)).advice

@@ -30,19 +30,20 @@ fn tiny(parts: Int, scale: Int) -> Fraction {
   Fraction { numerator: nat(parts * scale), denominator: nat(10).pow(18).mul(nat(scale)) }
 }
 
-// Each beats the next by one rule, and loses or ties by the later ones.
+// Each beats the next by one rule, and loses or ties by the later ones. Among those that qualify,
+// the odds and the catch don't count.
 fn best_first() -> List<Candidate> {
   [
-    candidate(true, 5, 1, 5, 9, 9),
-    candidate(true, 6, 2, 6, 1, 8),   // It costs more, and its odds and catch don't count.
-    candidate(true, 7, 3, 6, 2, 1),   // More traps.
-    candidate(true, 8, 4, 6, 2, 2),   // More places.
-    candidate(false, 4, 5, 4, 8, 8),  // It falls short.
-    candidate(false, 3, 7, 3, 7, 7),  // Lower odds.
-    candidate(false, 3, 6, 1, 6, 6),  // Fewer cats.
-    candidate(false, 3, 6, 2, 3, 5),  // It costs more.
-    candidate(false, 3, 6, 2, 4, 1),  // More traps.
-    candidate(false, 3, 6, 2, 4, 2),  // More places.
+    candidate(qualifies: true, odds: 5, caught: 1, cost: 5, traps: 9, places: 9),
+    candidate(qualifies: true, odds: 6, caught: 2, cost: 6, traps: 1, places: 8),   // Costs more.
+    candidate(qualifies: true, odds: 7, caught: 3, cost: 6, traps: 2, places: 1),   // More traps.
+    candidate(qualifies: true, odds: 8, caught: 4, cost: 6, traps: 2, places: 2),   // More places.
+    candidate(qualifies: false, odds: 4, caught: 5, cost: 4, traps: 8, places: 8),  // Falls short.
+    candidate(qualifies: false, odds: 3, caught: 7, cost: 3, traps: 7, places: 7),  // Lower odds.
+    candidate(qualifies: false, odds: 3, caught: 6, cost: 1, traps: 6, places: 6),  // Fewer cats.
+    candidate(qualifies: false, odds: 3, caught: 6, cost: 2, traps: 3, places: 5),  // Costs more.
+    candidate(qualifies: false, odds: 3, caught: 6, cost: 2, traps: 4, places: 1),  // More traps.
+    candidate(qualifies: false, odds: 3, caught: 6, cost: 2, traps: 4, places: 2),  // More places.
   ]
 }
 
@@ -67,16 +68,17 @@ test "the ranking doesn't depend on the order that the plans come in" {
 fn short(traps: AtLeastOne, odds: Int, caught: Int, cost: Int) -> Candidate {
   scale = 1_000_000_000_000
   Candidate {
-    ..candidate(false, odds * scale, caught * scale, cost * scale, 1, 1),
+    ..candidate(qualifies: false, odds * scale, caught * scale, cost * scale, traps: 1, places: 1),
     resources: Resources { traps, places: 1 },
   }
 }
 
-// Returns the traps of the plan that's almost as close, counting from 1 in the table's order.
+// Takes each row's odds, cats caught and cost, in the table's order. Returns the row that's almost
+// as close, counting from 1.
 fn almost_as_close_among(figures: List<(Int, Int, Int)>) -> Int? {
   ranked = List.filled_by(figures.size, at => {
     (odds, caught, cost) = figures[at]
-    short(at + 1, odds, caught, cost)
+    short(traps: at + 1, odds, caught, cost)
   })
 
   almost_as_close(ranked)?.resources.traps
@@ -103,6 +105,6 @@ test almost_as_close_among {
 }
 
 test "a plan that qualifies has none that's almost as close" {
-  ranked = [Candidate { ..short(2, 9, 0, 90_000), qualifies: true }, short(1, 8, 0, 0)]
-  expect almost_as_close(ranked) is none
+  first = Candidate { ..short(traps: 2, odds: 9, caught: 0, cost: 90_000), qualifies: true }
+  expect almost_as_close([first, short(traps: 1, odds: 8, caught: 0, cost: 0)]) is none
 }

@@ -8,15 +8,17 @@ import ./traps { Resources }
 
 pub data Member { is_bold: Bool, is_neutered: Bool }
 pub type Members = List<Member> where it.size <= 5
-pub type Spare = Int where 0 <= it <= 2
-pub type Few = Int where 1 <= it <= 4
+pub type TrapsOrPlaces = Int where 1 <= it <= 4
+pub type ExtraTrapsOrPlaces = Int where 0 <= it <= 2
+pub type CatsToSpare = Int where 0 <= it <= 2  // Unneutered cats that the goal leaves out.
+pub type Evenings = Int where 0 <= it <= 3
 
 pub data Sample {
   members: Members,
   habits: Habits,
-  traps: Few,
-  places: Few,
-  cats_to_spare: Spare,
+  traps: TrapsOrPlaces,
+  places: TrapsOrPlaces,
+  cats_to_spare: CatsToSpare,
   books_as_needed: Bool,
 }
 

@@ -1,13 +1,12 @@
-import ./model_report { Evenings }
 import ./percent { Percent }
-import ./samples { Sample, Spare }
+import ./samples { Evenings, ExtraTrapsOrPlaces, Sample }
 
 test "each plan is listed once with its own figures, and the first is the one that's planned" (
   sample: Sample,
   chance: Percent,
   evenings: Evenings?,
-  more_traps: Spare,
-  more_places: Spare,
+  more_traps: ExtraTrapsOrPlaces,
+  more_places: ExtraTrapsOrPlaces,
   prices: Prices,
 ) {
   request = Request { effort: sample.effort(), chance, max_evenings: 6, evenings }
@@ -37,6 +36,6 @@ test "a range can end at the largest number" {
   most = Int.max_value()
   top = Range { low: most - 1, high: most }
   prices = Prices { trap: cost.free, evening: cost.free, unused: cost.free }
-  expect Choices { traps: top, places: top, prices }.all().map(plan => (plan.traps, plan.places))
+  expect Choices { traps: top, places: top, prices }.all().map(pair => (pair.traps, pair.places))
     == [(most - 1, most - 1), (most - 1, most), (most, most - 1), (most, most)]
 }
