@@ -3,7 +3,7 @@
 import big { Integer }
 import system
 
-pub data Count { number: Integer }
+pub type Count { number: Integer }
 
 pub Count is Shown {
   fn text(self) -> Text { @number.decimal() }
@@ -31,12 +31,18 @@ pub fn Count.minus(self, other: Count) -> Count { Count { number: @number.sub(ot
 
 pub fn Count.times(self, other: Count) -> Count { Count { number: @number.mul(other.number) } }
 
+pub fn Count.fits_int(self) -> Bool {
+  claim result == (Int.min_value() <= @value() <= Int.max_value())
+
+  @number.to_int() is not none
+}
+
 // For a count that's already known to be within a limit.
-pub fn Count.size(self) -> Size {
-  proved require 0 <= @value() <= Size.largest()
+pub fn Count.int(self) -> Int {
+  proved require Int.min_value() <= @value() <= Int.max_value()
   claim result == @value()
 
-  @up_to(Size.largest()) else panic("the count is within a limit")
+  @number.to_int() else panic("the count is within a limit")
 }
 
 // Returns the count as an ordinary number, or none if it isn't from 0 to the limit.

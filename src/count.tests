@@ -14,3 +14,15 @@ test size_in {
 
 // It's the value that counts, and not the number of digits.
 expect size_in("{"0".repeat(6000)}7") == 7
+
+fn int_in(text: Str) -> Int? {
+  typed = try Count.read(text)
+  if typed.fits_int() { typed.int() } else { none }
+}
+
+test int_in {
+  "7"                    => 7
+  "9223372036854775807"  => Int.max_value()
+  "9223372036854775808"  => none
+  "-9223372036854775809" => none
+}

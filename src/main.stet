@@ -114,8 +114,8 @@ fn Options.request(self) -> Request {
   excesses = @excesses()
   if not excesses.is_empty() { fail refusal(excesses.join("; ")) }
 
-  bold = @bold.size()
-  shy = @shy.size()
+  bold = @bold.int()
+  shy = @shy.int()
   bold_neutered =
     @bold_neutered.up_to(bold) else fail refusal("--bold-neutered is more than --bold")
   shy_neutered = @shy_neutered.up_to(shy) else fail refusal("--shy-neutered is more than --shy")
@@ -141,8 +141,8 @@ fn Options.request(self) -> Request {
   Request {
     effort,
     chance: @chance,
-    max_evenings: @max_evenings.size(),
-    evenings: @evenings.map(evenings => evenings.size()),
+    max_evenings: @max_evenings.int(),
+    evenings: @evenings.map(evenings => evenings.int()),
   }
 }
 

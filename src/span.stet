@@ -38,7 +38,7 @@ pub fn Span.width(self) -> Count {
 pub fn Span.is_too_high(self) -> Bool {
   claim if @high.value() >= 1 { result == (@high.value() > Int.max_value()) }
 
-  @high.number.to_int() is none
+  not @high.fits_int()
 }
 
 // For a span that's already known to be valid and within the limits.
@@ -46,8 +46,5 @@ pub fn Span.range(self) -> Range {
   proved require 1 <= @low.value() <= @high.value() <= Int.max_value()
   claim result.low == @low.value() and result.high == @high.value()
 
-  Range {
-    low: @low.number.to_int() else panic("the span is within the limits"),
-    high: @high.number.to_int() else panic("the span is within the limits"),
-  }
+  Range { low: @low.int(), high: @high.int() }
 }
