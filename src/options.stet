@@ -1,4 +1,14 @@
 // The command's options, and what they ask for.
+//
+// A command is refused by the first of these checks that it fails, so users see their order:
+// 1. `cli.read` finds an option that's unknown, then one that's missing, then a value that can't be
+//    read. A percentage or a cost that's out of range can't be read.
+// 2. The `where` clauses of `Options` find a number that's too low, or a range that runs backward.
+//    They come before the limits, so that a negative number can't bring a total under one.
+// 3. `limits.excesses` finds the numbers that are too high. Only this check names every fault.
+// 4. The rest of `Options.request` finds options that contradict each other.
+part proofs/options
+
 import cli
 import system
 import ./colony { Colony, Group }
@@ -6,15 +16,12 @@ import ./cost { Price, Prices, free }
 import ./count { Count, count }
 import ./evening { Habits, Readiness }
 import ./forecast { Effort }
+import ./limits
 import ./percent { Percent }
 import ./plan { Request }
 import ./search { Choices }
 import ./span { Span }
 import ./traps { Resources }
-
-const most_cats = 200
-const most_evenings = 365
-const most_plans = 100
 
 // Gives the exact odds of catching a colony's unneutered cats, and plans the number of evenings.
 //
@@ -78,11 +85,11 @@ pub Options is cli.Cli {
 // Fails if the options are beyond the limits, or contradict each other. If there are ranges, this
 // is the request for their low ends.
 pub fn Options.request(self) -> Request {
-  claim fails == not (@is_within_limits() and @makes_sense())
+  claim fails == not (limits.allow(self) and @makes_sense())
   claim if succeeds { @has_numbers_of(result) }
   claim if succeeds { result.effort.books_as_needed == @book_as_needed }
 
-  excesses = @excesses()
+  excesses = limits.excesses(self)
   if not excesses.is_empty() { fail refusal(excesses.join("; ")) }
 
   bold = @bold.int()
@@ -119,7 +126,7 @@ pub fn Options.request(self) -> Request {
 
 // Returns none if no search was asked for.
 pub fn Options.choices(self) -> Choices? {
-  proved require @is_within_limits()
+  proved require limits.allow(self)
   claim (result is not none) == @is_search()
   claim if result is some(choices) { @has_choices(choices) }
 
@@ -137,72 +144,4 @@ pub fn Options.choices(self) -> Choices? {
   }
 }
 
-// Returns a complaint for each limit that's broken.
-fn Options.excesses(self) -> List<Text> {
-  claim result.is_empty() == @is_within_limits()
-
-  var found = List<Text>()
-  if @bold.plus(@shy).up_to(most_cats) is none {
-    found.push("--bold and --shy add up to more than the limit of {most_cats} cats")
-  }
-
-  if @max_evenings.up_to(most_evenings) is none {
-    found.push("--max-evenings is more than the limit of {most_evenings}")
-  }
-
-  if @evenings is some(evenings) and evenings.up_to(most_evenings) is none {
-    found.push("--evenings is more than the limit of {most_evenings}")
-  }
-
-  if @traps.is_too_high() { found.push("--traps is out of range") }
-  if @places.is_too_high() { found.push("--places is out of range") }
-  if @traps.width().times(@places.width()).up_to(most_plans) is none {
-    found.push("--traps and --places make more than the limit of {most_plans} plans")
-  }
-
-  found
-}
-
 fn refusal(message: Str) -> cli.Error { cli.invalid("lastcats", system.unquoted_line(message)) }
-
-spec fn Options.is_within_limits(self) -> Bool {
-  @bold.value() + @shy.value() <= 200
-    and @max_evenings.value() <= 365
-    and (@evenings?.value() else 0) <= 365
-    and max(@traps.high.value(), @places.high.value()) <= 9_223_372_036_854_775_807
-    and (@traps.high.value() - @traps.low.value() + 1)
-        * (@places.high.value() - @places.low.value() + 1)
-      <= 100
-}
-
-spec fn Options.makes_sense(self) -> Bool {
-  bold_left = @bold.value() - @bold_neutered.value()
-  shy_left = @shy.value() - @shy_neutered.value()
-  bold_left >= 0 and shy_left >= 0 and (@goal?.value() else 0) <= bold_left + shy_left
-}
-
-pub spec fn Options.is_search(self) -> Bool {
-  @traps.is_range
-    or @places.is_range
-    or (@trap_cost else @evening_cost else @unused_cost) is not none
-}
-
-// True if no number was cut down to fit a limit.
-spec fn Options.has_numbers_of(self, request: Request) -> Bool {
-  colony = request.effort.colony
-  (colony.bold.cats, colony.bold.neutered) == (@bold.value(), @bold_neutered.value())
-    and (colony.shy.cats, colony.shy.neutered) == (@shy.value(), @shy_neutered.value())
-    and request.effort.goal == (@goal?.value() else colony.unneutered())
-    and request.max_evenings == @max_evenings.value()
-    and request.evenings == @evenings?.value()
-    and request.effort.resources.traps == @traps.low.value()
-    and request.effort.resources.places == @places.low.value()
-}
-
-spec fn Options.has_choices(self, choices: Choices) -> Bool {
-  (choices.traps.low, choices.traps.high) == (@traps.low.value(), @traps.high.value())
-    and (choices.places.low, choices.places.high) == (@places.low.value(), @places.high.value())
-    and choices.prices.trap.cents == (@trap_cost?.cents else 0)
-    and choices.prices.evening.cents == (@evening_cost?.cents else 0)
-    and choices.prices.unused.cents == (@unused_cost?.cents else 0)
-}

@@ -170,6 +170,27 @@ test "options that make no sense are refused" with scenarios {
 
 // Which complaint comes first.
 
+test "each fault is reported only once those of the earlier checks are mended" with scenarios {
+  // These are in the order that options.stet gives.
+  faults: List<(Text, Text)> = [
+    ("--dogs", "unknown option --dogs"),
+    ("--chance 101", "--chance must be a percentage from 0 to 100, with at most two decimals"),
+    ("--traps 0", "--traps must be at least 1"),
+    ("--evenings 366", too_many_evenings),
+    ("--bold-neutered 3", "--bold-neutered is more than --bold"),
+    ("--goal 4", "--goal is more than the number of unneutered cats"),
+  ]
+
+  with_tool(() => {
+    for at, (_, message) in faults {
+      unmended = faults[at..].map(fault => copy fault.0).reversed().join(" ")
+      expect_refusal("{basics} --bold 2 --shy 1 {unmended}", message)
+    }
+
+    expect_refusal("{basics} --bold many", "--shy is needed")
+  })
+}
+
 test "a value that's too low is refused before a colony that's too large" with scenarios {
   arguments = "--bold 300 --bold-enters 60 --shy 1 --shy-enters 20 --traps 2 --places 1 --goal -1"
   with_tool(() => expect_refusal(arguments, "--goal must be at least 0, and not too large"))
