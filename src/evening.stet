@@ -2,6 +2,10 @@
 //
 // Each cat decides for itself whether to come, and traps.stet says what happens to those that do.
 // Odds are kept as whole weights over one denominator, so that no fraction has to be reduced.
+//
+// The traps close once the places are full, and that's worked out in two ways. `orders_table` asks
+// traps.stet, for an evening that books all of its places. That table is slow to make and large, so
+// there isn't one for each smaller booking. `Evening.with_fewer_places` derives their odds from it.
 import big { Nat }
 import ./colony { Catch, Colony }
 import ./counting { Counting, convolve, weighted_sum }
@@ -22,7 +26,7 @@ pub type Evening {
   pub readonly denominator: Nat,  // The weights of an evening's outcomes add up to this.
   pub readonly habits: Habits,
   counting: Counting,
-  catching: List<List<List<Nat>>>,  // See `catching_table`.
+  orders: List<List<List<Nat>>>,  // See `orders_table`.
 }
 
 pub fn Evening.new(colony: Colony, habits: Habits, resources: Resources) -> Evening {
@@ -34,7 +38,7 @@ pub fn Evening.new(colony: Colony, habits: Habits, resources: Resources) -> Even
     resources,
     denominator: decisions.mul(counting.orders(colony.total())),
     habits,
-    catching: catching_table(colony, resources, counting),
+    orders: orders_table(colony, resources, counting),
     counting,
   }
 }
@@ -50,18 +54,7 @@ pub fn Evening.outcomes(self, colony: Colony, places: AtLeastOne) -> List<Outcom
   // This holds only because it's checked below, on every call.
   claim result.sum(outcome => outcome.weight.value()) == @denominator.value()
 
-  neutered_turnout = convolve(
-    @turnout(colony.bold.neutered, @habits.bold.after),
-    @turnout(colony.shy.neutered, @habits.shy.after),
-  )
-
-  // The same table without its last index, since it no longer matters how many neutered cats come.
-  var catching = @catching.map(rows => {
-    rows[..colony.unneutered() + 1].map(row => weighted_sum(neutered_turnout, row))
-  })
-
-  if places < catching.size - 1 { catching[places] = @closing_at(places, catching) }
-
+  set_weights = @with_fewer_places(@fully_booked(colony), places)
   bold_turnout = @turnout(colony.bold.unneutered(), @habits.bold.before)
   shy_turnout = @turnout(colony.shy.unneutered(), @habits.shy.before)
   most = min(@resources.traps, places)
@@ -69,7 +62,7 @@ pub fn Evening.outcomes(self, colony: Colony, places: AtLeastOne) -> List<Outcom
   for bold in 0..=min(colony.bold.unneutered(), most) {
     for shy in 0..=min(colony.shy.unneutered(), most - bold) {
       sets = convolve(@choosing(bold, bold_turnout), @choosing(shy, shy_turnout))
-      weight = weighted_sum(sets, catching[bold + shy])
+      weight = weighted_sum(sets, set_weights[bold + shy])
       if not weight.is_zero() { found.push(Outcome { caught: Catch { bold, shy }, weight }) }
     }
   }
@@ -86,12 +79,8 @@ pub spec fn is_possible(caught: Catch, colony: Colony, traps: Int, places: Int) 
 }
 
 // At `[k][u][n]`, this counts the orders in which one given set of k cats are the new captures,
-// when u unneutered cats and n neutered ones come.
-fn catching_table(
-  colony: Colony,
-  resources: Resources,
-  counting: Counting,
-) -> List<List<List<Nat>>> {
+// when u unneutered cats and n neutered ones come and all the places are booked.
+fn orders_table(colony: Colony, resources: Resources, counting: Counting) -> List<List<List<Nat>>> {
   most = min(colony.unneutered(), min(resources.traps, resources.places))
   var table = List.filled(most + 1, List.filled_by(colony.unneutered() + 1, unneutered => {
     List.filled(colony.total() - unneutered + 1, Nat.zero())
@@ -110,19 +99,49 @@ fn catching_table(
   table
 }
 
-// Returns the row of `catching` for a catch that fills the places, when there are fewer of them
-// than the table was made for. Smaller catches aren't affected. A larger one stops at its first
-// cats, and each set of that size comes first in an equal share of its orders.
-fn Evening.closing_at(self, places: Int, catching: [List<Nat>]) -> List<Nat> {
-  List.filled_by(catching[places].size, coming => {
-    var orders = Nat.zero()
-    for caught in places..=min(coming, catching.size - 1) {
-      share = divide(catching[caught][coming], @counting.choices(caught, places))
-      orders = orders.add(share.mul(@counting.choices(coming - places, caught - places)))
-    }
+// At `[k][u]`, the weight of one given set of k cats being the new captures, when u unneutered cats
+// come. It has a row for each size of catch, from none to the most that can be caught.
+type SetWeights = List<List<Nat>>
 
-    orders
+// Returns the weights for an evening that books all of its places. It adds up the orders over every
+// number of neutered cats that may come.
+fn Evening.fully_booked(self, colony: Colony) -> SetWeights {
+  neutered_turnout = convolve(
+    @turnout(colony.bold.neutered, @habits.bold.after),
+    @turnout(colony.shy.neutered, @habits.shy.after),
+  )
+
+  @orders.map(rows => {
+    rows[..colony.unneutered() + 1].map(row => weighted_sum(neutered_turnout, row))
   })
+}
+
+// Turns a fully booked evening's weights into those of one that books only these places.
+fn Evening.with_fewer_places(self, take weights: SetWeights, places: Int) -> SetWeights {
+  // If every catch still has its places, nobody is turned away and nothing changes.
+  largest_catch = weights.size - 1
+  if places >= largest_catch { return weights }
+
+  // A catch that leaves a place free goes as before. Any other now ends when the places are full.
+  full = List.filled_by(weights[places].size, coming => @caught_first(places, coming, weights))
+  weights.truncate(places)
+  weights.push(full)
+  weights
+}
+
+// Returns the weight of one given set of `first` cats being the first new captures, whether or not
+// more follow, when `coming` unneutered cats come.
+fn Evening.caught_first(self, first: Int, coming: Int, weights: SetWeights) -> Nat {
+  var total = Nat.zero()
+  for caught in first..=min(coming, weights.size - 1) {
+    // This many catches of that size include the set. In each, it's as likely to come first as any
+    // other set of its size.
+    catches = @counting.choices(coming - first, caught - first)
+    share = divide(weights[caught][coming], @counting.choices(caught, first))
+    total = total.add(share.mul(catches))
+  }
+
+  total
 }
 
 // The largest step that every chance is a multiple of. Counting in those keeps the weights short.

@@ -101,3 +101,18 @@ test "the odds for 20 cats are those of keeping a tally" {
     Resources { traps, places },
   )
 }
+
+test "both ways of closing the traps give the same odds" (
+  bold: Kind,
+  shy: Kind,
+  chances: Habits,
+  traps: TrapsOrPlacesUpTo12,
+  most_places: TrapsOrPlacesUpTo12,
+) {
+  (start, now) = (colony_of(bold.at_start(), shy.at_start()), colony_of(bold.now(), shy.now()))
+  roomy = Evening(start, chances, Resources { traps, places: most_places })
+  for places in 1..most_places {
+    fully_booked = Evening(start, chances, Resources { traps, places })
+    expect roomy.outcomes(now, places) == fully_booked.outcomes(now, places)
+  }
+}

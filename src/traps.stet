@@ -2,13 +2,15 @@
 //
 // They come in a random order. Each takes a free trap and stays in it until the evening ends. Once
 // there's an unneutered cat for every veterinary place, the traps that are still empty are closed.
+// Here every place is booked. evening.stet derives the odds for an evening that books fewer.
 import big { Nat }
 import ./counting { Counting }
 import ./fraction { nat }
 
 pub type AtLeastOne = Int where it >= 1
 
-// What the neighbors have for each evening.
+// What the neighbors have for each evening. `places` is the most that an evening may book, and with
+// --book-as-needed it can book fewer.
 pub data Resources { traps: AtLeastOne, places: AtLeastOne }
 
 // Some cats: those that come to the traps, or those that end up in them.
