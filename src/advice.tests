@@ -1,4 +1,4 @@
-import ./fraction { nat }
+import ./nats { nat }
 
 fn tenths(count: Int) -> Fraction { Fraction { numerator: nat(count), denominator: nat(10) } }
 

@@ -1,7 +1,8 @@
 // What the neighbors pay for traps, evenings and unused places.
 import big { Nat }
 import ./forecast { Outlook }
-import ./fraction { Fraction, nat }
+import ./fraction { Fraction }
+import ./nats { nat }
 import ./traps { Resources }
 
 type TwoPlaces = Decimal(2)

@@ -1,6 +1,6 @@
 // Counts choices and orders exactly, among up to a colony's worth of cats.
 import big { Nat }
-import ./fraction { nat }
+import ./nats { nat }
 
 pub type Counting {
   factorials: List<Nat>,

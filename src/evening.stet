@@ -9,7 +9,7 @@
 import big { Nat }
 import ./colony { Catch, Colony }
 import ./counting { Counting, convolve, weighted_sum }
-import ./fraction { divide, nat }
+import ./nats { divide, nat }
 import ./percent { Percent, hundredths_in_all }
 import ./traps { AtLeastOne, Crowd, Resources }
 

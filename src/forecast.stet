@@ -5,7 +5,8 @@ import big { Nat }
 import ./colony { Colony }
 import ./evening { Evening, Habits, Outcome, is_possible }
 import ./exact { Branch, Figure, expected, places_booked, ways }
-import ./fraction { Fraction, nat }
+import ./fraction { Fraction }
+import ./nats { nat }
 import ./traps { AtLeastOne, Resources }
 
 // An effort to neuter `goal` more cats. It ends with the evening on which the goal is reached.

@@ -1,16 +1,10 @@
 // Exact odds and averages, and how they're printed.
 import big { Nat }
+import ./nats { divide, nat }
 import ./percent { Percent, hundredths_in_all }
 
 // Isn't kept in lowest terms, since reducing is slow. So use `compare` and not `==`.
 pub data Fraction { numerator: Nat, denominator: Nat } where not denominator.is_zero()
-
-pub fn nat(number: Int) -> Nat {
-  require number >= 0
-  claim result.value() == number
-
-  Nat.from_u64(u64(number))
-}
 
 pub spec fn Fraction.is_above(self, other: Fraction) -> Bool {
   @numerator.value() * other.denominator.value() > other.numerator.value() * @denominator.value()
@@ -79,11 +73,6 @@ pub fn Fraction.exact_text(self) -> Text {
   common = @numerator.gcd(@denominator)
   numerator = divide(@numerator, common)
   if common == @denominator { "{numerator}" } else { "{numerator}/{divide(@denominator, common)}" }
-}
-
-pub fn divide(dividend: Nat, divisor: Nat) -> Nat {
-  division = dividend.div_rem(divisor) else panic("a divisor is never zero")
-  division.quotient
 }
 
 // True if the text is these odds as a percentage, rounded down.

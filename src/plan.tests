@@ -1,5 +1,6 @@
 import tasks
-import ./fraction { Fraction, nat }
+import ./fraction { Fraction }
+import ./nats { nat }
 import ./percent { Hundredths }
 import ./report
 import ./samples { Evenings, Sample, colony_of, habits }

@@ -1,4 +1,4 @@
-import ./fraction { nat }
+import ./nats { nat }
 import ./traps { AtLeastOne }
 
 // The figures are in parts of 10^18, so those that differ by one would print alike.

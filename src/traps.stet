@@ -5,7 +5,7 @@
 // Here every place is booked. evening.stet derives the odds for an evening that books fewer.
 import big { Nat }
 import ./counting { Counting }
-import ./fraction { nat }
+import ./nats { nat }
 
 pub type AtLeastOne = Int where it >= 1
 
