@@ -2,6 +2,7 @@
 import big { Nat }
 import ./nats { divide, nat }
 import ./percent { Percent, hundredths_in_all }
+import ./rounding
 
 // Isn't kept in lowest terms, since reducing is slow. So use `compare` and not `==`.
 pub data Fraction { numerator: Nat, denominator: Nat } where not denominator.is_zero()
@@ -16,6 +17,14 @@ pub spec fn Fraction.is_at_least(self, chance: Percent) -> Bool {
 
 // It can't be below zero, since both of its parts are Nats.
 pub spec fn Fraction.is_at_most_one(self) -> Bool { @numerator.value() <= @denominator.value() }
+
+pub spec fn Fraction.as_rounded_odds(self) -> Int? {
+  rounding.odds(@numerator.value(), @denominator.value())
+}
+
+pub spec fn Fraction.as_rounded_average(self) -> Int {
+  rounding.average(@numerator.value(), @denominator.value())
+}
 
 pub fn Fraction.is_zero(self) -> Bool { @numerator.is_zero() }
 
@@ -45,7 +54,7 @@ fn Fraction.rounded_down(self, parts: Size) -> Nat {
 
 // Rounds down, so that 100.00% means certain, and odds never seem to reach a chance that they miss.
 pub fn Fraction.percent_text(self) -> Text {
-  claim shows_odds(result, @numerator.value(), @denominator.value())
+  claim rounding.is_odds_text(result, @numerator.value(), @denominator.value())
 
   hundredths = @rounded_down(hundredths_in_all)
   if hundredths.is_zero() and not @numerator.is_zero() { return "<0.01%" }
@@ -54,19 +63,10 @@ pub fn Fraction.percent_text(self) -> Text {
 
 // Rounds to the nearest hundredth, and a half goes up.
 pub fn Fraction.decimal_text(self) -> Text {
-  claim shows_average(result, @numerator.value(), @denominator.value())
+  claim rounding.is_average_text(result, @numerator.value(), @denominator.value())
 
-  with_two_places(@nearest_hundredths())
+  with_two_places(@rounded_down(200).add(nat(1)).shr(1))
 }
-
-// True if this is less than `other` even when both are rounded as `decimal_text` rounds them.
-pub fn Fraction.prints_below(self, other: Fraction) -> Bool {
-  claim result == (@shown_average() < other.shown_average())
-
-  @nearest_hundredths().compare(other.nearest_hundredths()) < 0
-}
-
-fn Fraction.nearest_hundredths(self) -> Nat { @rounded_down(200).add(nat(1)).shr(1) }
 
 // Returns the fraction in lowest terms, as in "3/8", or a whole number by itself.
 pub fn Fraction.exact_text(self) -> Text {
@@ -75,41 +75,8 @@ pub fn Fraction.exact_text(self) -> Text {
   if common == @denominator { "{numerator}" } else { "{numerator}/{divide(@denominator, common)}" }
 }
 
-// True if the text is these odds as a percentage, rounded down.
-pub spec fn shows_odds(text: [u8], numerator: Int, denominator: Int) -> Bool {
-  if 0 < numerator * 10_000 < denominator { return text == "<0.01%" }
-  denominator > 0
-    and text.size > 0
-    and text[text.size - 1] == '%'
-    and reads_as(text[..text.size - 1], numerator * 10_000 / denominator)
-}
-
-// True if the text is this average, to the nearest hundredth.
-pub spec fn shows_average(text: [u8], numerator: Int, denominator: Int) -> Bool {
-  denominator > 0 and reads_as(text, (numerator * 200 / denominator + 1) / 2)
-}
-
-// The hundredths of a percent that `percent_text` shows, or none for <0.01%.
-pub spec fn Fraction.shown_odds(self) -> Int? {
-  if 0 < @numerator.value() * 10_000 < @denominator.value() { return none }
-  @numerator.value() * 10_000 / @denominator.value()
-}
-
-// The hundredths that `decimal_text` shows.
-pub spec fn Fraction.shown_average(self) -> Int {
-  (@numerator.value() * 200 / @denominator.value() + 1) / 2
-}
-
-// True if the text is digits, a point and two more digits, and means this many hundredths.
-spec fn reads_as(text: [u8], hundredths: Int) -> Bool {
-  point = text.size - 3
-  if point < 1 or text[point] != '.' { return false }
-  digits = text[..point] + text[point + 1..]
-  value_of_digits(digits, 10) == hundredths and every digit in digits { '0' <= digit <= '9' }
-}
-
 fn with_two_places(hundredths: Nat) -> Text {
-  claim reads_as(result, hundredths.value())
+  claim rounding.reads_as(result, hundredths.value())
 
   digits = hundredths.decimal().pad_start(3, '0')
   proof zeros_add_nothing(3 - decimal(hundredths.value()).char_count(), decimal(hundredths.value()))

@@ -14,7 +14,9 @@ pub data Candidate {
   cost: Fraction,
 }
 
-// The order that the owner asked for.
+// Defines the order, which `goes_before` works out. Those that qualify come first, cheapest first.
+// The rest go by highest odds, then most cats caught, then lowest cost. Remaining ties go to fewer
+// traps, then fewer places.
 pub spec fn Candidate.outranks(self, other: Candidate) -> Bool {
   if @qualifies != other.qualifies { return @qualifies }
   if not @qualifies {
@@ -71,32 +73,36 @@ pub fn almost_as_close(ranked: [Candidate]) -> Candidate? {
     if other.prints_like(chosen) and other.cost.compare(ranked[cheapest].cost) < 0 { cheapest = at }
   }
 
-  proof none_prints_lower(ranked, ranked[cheapest])
-  if ranked[cheapest].cost.prints_below(chosen.cost) { ranked[cheapest] } else { none }
+  // It costs no more than the chosen one, so its cost prints lower unless it prints the same.
+  best = ranked[cheapest]
+  proof none_prints_lower(ranked, best)
+  if best.cost.decimal_text() == chosen.cost.decimal_text() { none } else { best }
 }
 
-// True if, of the plans that look like the first, none costs less than the one at `place`, and no
+// True if, of the plans that print like the first, none costs less than the one at `place`, and no
 // earlier one ties with it.
 spec fn is_cheapest_alike(ranked: [Candidate], place: Int) -> Bool {
   best = ranked.get(place) else return false
-  best.looks_like(ranked[0]) and every at, other in ranked {
-    if other.looks_like(ranked[0]) {
+  best.is_alike_by_definition(ranked[0]) and every at, other in ranked {
+    if other.is_alike_by_definition(ranked[0]) {
       not best.cost.is_above(other.cost) and (at >= place or other.cost.is_above(best.cost))
     }
   }
 }
 
 spec fn Candidate.saves_on(self, chosen: Candidate) -> Bool {
-  @looks_like(chosen) and @cost.shown_average() < chosen.cost.shown_average()
+  @is_alike_by_definition(chosen) and @cost.as_rounded_average() < chosen.cost.as_rounded_average()
 }
 
-spec fn Candidate.looks_like(self, other: Candidate) -> Bool {
-  @outlook.odds.shown_odds() == other.outlook.odds.shown_odds()
-    and @outlook.caught.shown_average() == other.outlook.caught.shown_average()
+// Defines which candidates are alike, for the claims.
+spec fn Candidate.is_alike_by_definition(self, other: Candidate) -> Bool {
+  @outlook.odds.as_rounded_odds() == other.outlook.odds.as_rounded_odds()
+    and @outlook.caught.as_rounded_average() == other.outlook.caught.as_rounded_average()
 }
 
+// Compares the texts that the neighbors see.
 fn Candidate.prints_like(self, other: Candidate) -> Bool {
-  claim result == @looks_like(other)
+  claim result == @is_alike_by_definition(other)
 
   @outlook.odds.percent_text() == other.outlook.odds.percent_text()
     and @outlook.caught.decimal_text() == other.outlook.caught.decimal_text()

@@ -2,7 +2,7 @@
 // what a plan keeps for its table.
 import ./exact { expected, ways }
 import ./forecast { Effort, Outlook }
-import ./fraction { shows_average, shows_odds }
+import ./rounding { is_average_text, is_odds_text }
 
 pub data Row { evenings: Int, odds: Text, caught: Text, booked: Text, unused: Text }
 
@@ -11,10 +11,10 @@ pub spec fn Row.is_for(self, effort: Effort) -> Bool {
   denominator = ways(effort).power(@evenings)
   caught = expected(:caught, effort, effort.colony, @evenings)
   booked = expected(:booked, effort, effort.colony, @evenings)
-  shows_odds(@odds, expected(:odds, effort, effort.colony, @evenings), denominator)
-    and shows_average(@caught, caught, denominator)
-    and shows_average(@booked, booked, denominator)
-    and shows_average(@unused, booked - caught, denominator)
+  is_odds_text(@odds, expected(:odds, effort, effort.colony, @evenings), denominator)
+    and is_average_text(@caught, caught, denominator)
+    and is_average_text(@booked, booked, denominator)
+    and is_average_text(@unused, booked - caught, denominator)
 }
 
 pub fn Row.new(outlook: Outlook) -> Row {

@@ -45,7 +45,7 @@ proof fn fits_at(ranked: [Candidate], newcomer: Candidate, place: Int) {
 }
 
 proof fn rounding_keeps_order(low: Fraction, high: Fraction) {
-  claim if not low.is_above(high) { low.shown_average() <= high.shown_average() }
+  claim if not low.is_above(high) { low.as_rounded_average() <= high.as_rounded_average() }
 
   if not low.is_above(high) {
     // As many halves of a hundredth fit in `high` as in `low`.
@@ -59,7 +59,7 @@ proof fn rounding_keeps_order(low: Fraction, high: Fraction) {
 proof fn none_prints_lower(plans: [Candidate], cheapest: Candidate) {
   claim every other in plans {
     cheapest.cost.is_above(other.cost)
-      or cheapest.cost.shown_average() <= other.cost.shown_average()
+      or cheapest.cost.as_rounded_average() <= other.cost.as_rounded_average()
   } by {
     rounding_keeps_order(cheapest.cost, other.cost)
   }
