@@ -1,5 +1,5 @@
 // Chooses how many evenings to plan for, and tries the plan with another trap or evening.
-import ./advice { Advice }
+import ./comparison { Comparison }
 import ./exact { expected, is_figure, ways }
 import ./forecast { Effort, Forecast, Outlook }
 import ./percent { Percent }
@@ -17,8 +17,8 @@ pub data Plan {
   rows: List<Row>,  // After no evenings, one evening and so on.
   suggested: Size?,
   outlook: Outlook,  // For the evenings that were asked for, or else suggested, or else the limit.
-  advice: Advice,  // By the odds of the goal.
-  catch_advice: Advice?,  // By the cats caught, if neither addition gives the goal any chance.
+  by_odds: Comparison,  // Of another trap and another evening, by the odds of the goal.
+  by_cats: Comparison?,  // The same by the cats caught, if neither gives the goal any chance.
 }
 
 pub fn Plan.new(take draft: Draft) -> Plan {
@@ -33,39 +33,39 @@ pub fn Plan.new(take draft: Draft) -> Plan {
   claim result.outlook.is_exact(request.effort)
 
   // The verdict compares the plan with itself plus one trap, and with itself plus one evening.
-  claim result.advice.is_fair(result.outlook.odds)
+  claim result.by_odds.is_fair(result.outlook.odds)
   claim is_figure(
-    result.advice.with_trap,
+    result.by_odds.with_trap,
     :odds,
     one_more_trap(request.effort),
     result.outlook.evenings,
   )
-  claim is_figure(result.advice.with_evening, :odds, request.effort, result.outlook.evenings + 1)
+  claim is_figure(result.by_odds.with_evening, :odds, request.effort, result.outlook.evenings + 1)
 
   // The catches of the same three plans are compared just when both additions' odds are zero.
-  claim (result.catch_advice is not none)
-    == (result.advice.with_trap.numerator.value() == 0
-      and result.advice.with_evening.numerator.value() == 0)
-  claim if result.catch_advice is some(catches) {
-    catches.is_fair(result.outlook.caught)
+  claim (result.by_cats is not none)
+    == (result.by_odds.with_trap.numerator.value() == 0
+      and result.by_odds.with_evening.numerator.value() == 0)
+  claim if result.by_cats is some(by_cats) {
+    by_cats.is_fair(result.outlook.caught)
       and is_figure(
-        catches.with_trap,
+        by_cats.with_trap,
         :caught,
         one_more_trap(request.effort),
         result.outlook.evenings,
       )
-      and is_figure(catches.with_evening, :caught, request.effort, result.outlook.evenings + 1)
+      and is_figure(by_cats.with_evening, :caught, request.effort, result.outlook.evenings + 1)
   }
 
   // Turning to the catches never hides a chance of the goal, or an addition that raises it.
-  claim if result.catch_advice is not none {
-    result.outlook.odds.numerator.value() == 0 and result.advice.verdict is :neither
+  claim if result.by_cats is not none {
+    result.outlook.odds.numerator.value() == 0 and result.by_odds.verdict is :neither
   }
 
   // No odds are above one, and another evening never makes them worse.
   claim result.outlook.odds.is_at_most_one()
-  claim result.advice.with_trap.is_at_most_one() and result.advice.with_evening.is_at_most_one()
-  claim not result.outlook.odds.is_above(result.advice.with_evening)
+  claim result.by_odds.with_trap.is_at_most_one() and result.by_odds.with_evening.is_at_most_one()
+  claim not result.outlook.odds.is_above(result.by_odds.with_evening)
 
   effort = draft.request.effort
   outlook = draft.latest
@@ -75,9 +75,9 @@ pub fn Plan.new(take draft: Draft) -> Plan {
   )
   with_evening = draft.latest
   with_trap = outlook_with_another_trap(effort, outlook.evenings)
-  advice = Advice(outlook.odds, with_trap.odds, with_evening.odds)
-  catch_advice: Advice? = if with_trap.odds.is_zero() and with_evening.odds.is_zero() {
-    Advice(outlook.caught, with_trap.caught, with_evening.caught)
+  by_odds = Comparison(outlook.odds, with_trap.odds, with_evening.odds)
+  by_cats: Comparison? = if with_trap.odds.is_zero() and with_evening.odds.is_zero() {
+    Comparison(outlook.caught, with_trap.caught, with_evening.caught)
   } else {
     none
   }
@@ -87,7 +87,7 @@ pub fn Plan.new(take draft: Draft) -> Plan {
     draft.add_evening()
   }
 
-  Plan { rows: draft.rows, suggested: draft.suggested, outlook, advice, catch_advice }
+  Plan { rows: draft.rows, suggested: draft.suggested, outlook, by_odds, by_cats }
 }
 
 fn outlook_with_another_trap(effort: Effort, evenings: Size) -> Outlook {

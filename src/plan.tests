@@ -57,9 +57,9 @@ fn model_odds(sample: Sample, evenings: Int, more_traps: Int = 0) -> Text {
 test "another trap and another evening have the model's odds" (sample: Sample, evenings: Evenings) {
   chance = Percent { hundredths: 9000 }
   request = Request { effort: sample.effort(), chance, max_evenings: 3, evenings }
-  advice = Plan(Draft(request)).advice
-  expect advice.with_trap.exact_text() == model_odds(sample, evenings, more_traps: 1)
-  expect advice.with_evening.exact_text() == model_odds(sample, evenings + 1)
+  by_odds = Plan(Draft(request)).by_odds
+  expect by_odds.with_trap.exact_text() == model_odds(sample, evenings, more_traps: 1)
+  expect by_odds.with_evening.exact_text() == model_odds(sample, evenings + 1)
 }
 
 test "looking through 1,000 evenings for a chance that's out of reach takes little memory" {

@@ -1,7 +1,7 @@
 // Puts a plan into words.
 import unicode
-import ./advice { Advice, Verdict }
 import ./colony { Group }
+import ./comparison { Comparison, Verdict }
 import ./evening { Readiness }
 import ./forecast { Effort, Outlook }
 import ./plan { Plan, Request }
@@ -15,11 +15,11 @@ pub fn text(request: Request, plan: Plan, is_exact: Bool) -> Text {
 
   sections.push(suggestion(request, plan))
   sections.push(expectations(plan.outlook))
-  if plan.catch_advice is some(catches) {
-    sections.push(odds_comparison(out_of_reach, plan.advice))
-    sections.push(catch_comparison(plan.outlook, catches))
+  if plan.by_cats is some(by_cats) {
+    sections.push(odds_comparison(out_of_reach, plan.by_odds))
+    sections.push(catch_comparison(plan.outlook, by_cats))
   } else {
-    sections.push(odds_comparison(odds_heading(plan.advice.verdict), plan.advice))
+    sections.push(odds_comparison(odds_heading(plan.by_odds.verdict), plan.by_odds))
   }
 
   if is_exact { sections.push(exact_figures(plan) + exact_catches(plan)) }
@@ -84,14 +84,14 @@ fn expectations(outlook: Outlook) -> Text {
     """
 }
 
-fn odds_comparison(heading: Str, advice: Advice) -> Text {
-  with_trap = advice.with_trap.percent_text()
-  with_evening = advice.with_evening.percent_text()
+fn odds_comparison(heading: Str, by_odds: Comparison) -> Text {
+  with_trap = by_odds.with_trap.percent_text()
+  with_evening = by_odds.with_evening.percent_text()
   """
     {heading}
       Odds with one more trap: {with_trap}
       Odds with one more evening: {with_evening}
-    {hidden_lead(advice.verdict, with_trap, with_evening)}
+    {hidden_lead(by_odds.verdict, with_trap, with_evening)}
     """
 }
 
@@ -104,15 +104,15 @@ table odds_heading(verdict: Verdict) -> Str {
 
 const out_of_reach = "Neither another trap nor another evening brings the goal within reach:"
 
-fn catch_comparison(planned: Outlook, catches: Advice) -> Text {
-  with_trap = catches.with_trap.decimal_text()
-  with_evening = catches.with_evening.decimal_text()
+fn catch_comparison(planned: Outlook, by_cats: Comparison) -> Text {
+  with_trap = by_cats.with_trap.decimal_text()
+  with_evening = by_cats.with_evening.decimal_text()
   """
-    {catch_heading(catches.verdict)}
+    {catch_heading(by_cats.verdict)}
       Cats caught as planned: {planned.caught.decimal_text()}
       Cats caught with one more trap: {with_trap}
       Cats caught with one more evening: {with_evening}
-    {hidden_lead(catches.verdict, with_trap, with_evening)}
+    {hidden_lead(by_cats.verdict, with_trap, with_evening)}
     """
 }
 
@@ -138,15 +138,15 @@ fn exact_figures(plan: Plan) -> Text {
     As exact fractions:
       Odds of reaching the goal: {plan.outlook.odds.exact_text()}
       Expected unused appointments: {plan.outlook.unused.exact_text()}
-      Odds with one more trap: {plan.advice.with_trap.exact_text()}
-      Odds with one more evening: {plan.advice.with_evening.exact_text()}
+      Odds with one more trap: {plan.by_odds.with_trap.exact_text()}
+      Odds with one more evening: {plan.by_odds.with_evening.exact_text()}
 
     """
 }
 
 fn exact_catches(plan: Plan) -> Text {
-  catches = plan.catch_advice else return ""
+  by_cats = plan.by_cats else return ""
   "  Cats caught as planned: {plan.outlook.caught.exact_text()}\n"
-    + "  Cats caught with one more trap: {catches.with_trap.exact_text()}\n"
-    + "  Cats caught with one more evening: {catches.with_evening.exact_text()}\n"
+    + "  Cats caught with one more trap: {by_cats.with_trap.exact_text()}\n"
+    + "  Cats caught with one more evening: {by_cats.with_evening.exact_text()}\n"
 }

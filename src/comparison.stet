@@ -4,10 +4,10 @@ import ./fraction { Fraction }
 pub type Verdict = trap | evening | equal | neither
 
 // One figure with each addition to a plan: the odds of reaching the goal, or the cats caught.
-pub data Advice { with_trap: Fraction, with_evening: Fraction, verdict: Verdict }
+pub data Comparison { with_trap: Fraction, with_evening: Fraction, verdict: Verdict }
 
 // An addition helps only if it raises the figure above that of the plan as it is.
-pub spec fn Advice.is_fair(self, planned: Fraction) -> Bool {
+pub spec fn Comparison.is_fair(self, planned: Fraction) -> Bool {
   match @verdict {
     :trap => @with_trap.is_above(planned) and @with_trap.is_above(@with_evening)
     :evening => @with_evening.is_above(planned) and @with_evening.is_above(@with_trap)
@@ -19,7 +19,11 @@ pub spec fn Advice.is_fair(self, planned: Fraction) -> Bool {
   }
 }
 
-pub fn Advice.new(planned: Fraction, with_trap: Fraction, with_evening: Fraction) -> Advice {
+pub fn Comparison.new(
+  planned: Fraction,
+  with_trap: Fraction,
+  with_evening: Fraction,
+) -> Comparison {
   claim result.with_trap == with_trap and result.with_evening == with_evening
   claim result.is_fair(planned)
 
@@ -34,5 +38,5 @@ pub fn Advice.new(planned: Fraction, with_trap: Fraction, with_evening: Fraction
     :equal
   }
 
-  Advice { with_trap, with_evening, verdict }
+  Comparison { with_trap, with_evening, verdict }
 }

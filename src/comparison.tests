@@ -3,7 +3,7 @@ import ./nats { nat }
 fn tenths(count: Int) -> Fraction { Fraction { numerator: nat(count), denominator: nat(10) } }
 
 fn verdict_for(planned: Int, with_trap: Int, with_evening: Int) -> Verdict {
-  Advice(tenths(planned), tenths(with_trap), tenths(with_evening)).verdict
+  Comparison(tenths(planned), tenths(with_trap), tenths(with_evening)).verdict
 }
 
 test verdict_for {
