@@ -13,6 +13,7 @@ pub data Request {
   evenings: Size?,     // The number that they have in mind, if any.
 }
 
+// The whole answer to one request, which a report puts into words.
 pub data Plan {
   rows: List<Row>,  // After no evenings, one evening and so on.
   suggested: Size?,
@@ -150,7 +151,7 @@ pub type Draft {
   claim is_table(@rows, @request.effort) and @rows.size == @latest.evenings + 1
   claim is_fewest(@suggested, @request, min(@latest.evenings, @request.max_evenings))
 
-// Goes as far as the plan's own evenings, which is enough to compare it with other plans.
+// Goes as far as the plan's own evenings, which is enough to make a search's candidate of it.
 pub fn Draft.new(request: Request) -> Draft {
   claim result.request == request and result.is_ready()
   claim request.plans_for(result.latest.evenings)

@@ -1,4 +1,4 @@
-// Puts the plans of a search in order, by their exact figures, and finds one that's almost as close
+// Puts a search's candidates in order, by their exact figures, and finds one that's almost as close
 // as the first for less.
 part proofs/ranking
 
@@ -6,7 +6,7 @@ import ./forecast { Outlook }
 import ./fraction { Fraction }
 import ./traps { Resources }
 
-// One of the plans that a search compares.
+// One pair of traps and places, with the figures that a search ranks it by.
 pub data Candidate {
   resources: Resources,
   outlook: Outlook,
@@ -49,8 +49,8 @@ pub fn insert(edit ranked: List<Candidate>, take candidate: Candidate) -> Int {
   place
 }
 
-// If the first plan falls short, returns the cheapest one whose odds and cats caught print like its
-// own, so long as that one's cost prints lower.
+// If the first candidate falls short, returns the cheapest one whose odds and cats caught print
+// like its own, so long as that one's cost prints lower.
 pub fn almost_as_close(ranked: [Candidate]) -> Candidate? {
   require ranked.size > 0
   claim if result is some(found) {
@@ -79,7 +79,7 @@ pub fn almost_as_close(ranked: [Candidate]) -> Candidate? {
   if best.cost.decimal_text() == chosen.cost.decimal_text() { none } else { best }
 }
 
-// True if, of the plans that print like the first, none costs less than the one at `place`, and no
+// True if, of those that print like the first, none costs less than the one at `place`, and no
 // earlier one ties with it.
 spec fn is_cheapest_alike(ranked: [Candidate], place: Int) -> Bool {
   best = ranked.get(place) else return false

@@ -52,7 +52,7 @@ test "each rule decides only when those before it tie" {
   expect best_first()[first].goes_before(best_first()[second]) == (first < second)
 }
 
-test "the ranking doesn't depend on the order that the plans come in" {
+test "the ranking doesn't depend on the order that the candidates come in" {
   (start, step) = (each(0..10), each(1, 3, 7, 9))
   var ranked = List<Candidate>()
   for turn in 0..10 {
@@ -64,7 +64,7 @@ test "the ranking doesn't depend on the order that the plans come in" {
   expect ranked == best_first()
 }
 
-// A plan that falls short, with figures in millionths.
+// A candidate that falls short, with figures in millionths.
 fn short(traps: AtLeastOne, odds: Int, caught: Int, cost: Int) -> Candidate {
   scale = 1_000_000_000_000
   Candidate {
@@ -91,7 +91,7 @@ test almost_as_close_among {
   [(199, 0, 90_000), (100, 0, 50_000), (99, 0, 0)]       => 2
   [(99, 0, 90_000), (1, 0, 50_000), (0, 0, 0)]           => 2
 
-  // The cats are rounded to the nearest, and a plan that prints more isn't alike either.
+  // The cats are rounded to the nearest, and one that prints more isn't alike either.
   [(0, 14_999, 90_000), (0, 5000, 50_000), (0, 4999, 0)] => 2
   [(9, 5000, 90_000), (8, 15_000, 0), (7, 5000, 50_000)] => 3
 
@@ -104,7 +104,7 @@ test almost_as_close_among {
   [(9, 0, 90_000), (8, 0, 2), (7, 0, 1), (6, 0, 1)]      => 3
 }
 
-test "a plan that qualifies has none that's almost as close" {
+test "a candidate that qualifies has none that's almost as close" {
   first = Candidate { ..short(traps: 2, odds: 9, caught: 0, cost: 90_000), qualifies: true }
   expect almost_as_close([first, short(traps: 1, odds: 8, caught: 0, cost: 0)]) is none
 }

@@ -6,6 +6,7 @@ import ./evening { Readiness }
 import ./forecast { Effort, Outlook }
 import ./plan { Plan, Request }
 import ./row { Row }
+import ./traps { Resources }
 
 pub fn text(request: Request, plan: Plan, is_exact: Bool) -> Text {
   var sections: List<Text> = [colony_table(request.effort), aims(request.effort)]
@@ -43,15 +44,15 @@ fn group_row(kind: Str, group: Group, readiness: Readiness) -> List<Text> {
 }
 
 fn aims(effort: Effort) -> Text {
-  resources = resources_text(effort)
+  resources = resources_text(effort.resources, effort.books_as_needed)
   remaining = effort.colony.unneutered().with_noun("unneutered cat")
   "Each evening: {resources}.\nGoal: catch {effort.goal} of {remaining}.\n"
 }
 
-pub fn resources_text(effort: Effort) -> Text {
-  traps = effort.resources.traps.with_noun("trap")
-  places = effort.resources.places.with_noun("veterinary place")
-  if effort.books_as_needed { "{traps} and up to {places}" } else { "{traps} and {places}" }
+pub fn resources_text(resources: Resources, books_as_needed: Bool) -> Text {
+  traps = resources.traps.with_noun("trap")
+  places = resources.places.with_noun("veterinary place")
+  if books_as_needed { "{traps} and up to {places}" } else { "{traps} and {places}" }
 }
 
 fn evenings_table(rows: [Row]) -> Text {

@@ -1,4 +1,7 @@
-// Tries every number of traps and places in two ranges, and chooses one plan.
+// Tries every pair of traps and places in two ranges, and chooses one.
+//
+// The user is shown each pair as a "plan". Here a pair is `Resources`, and with the figures that
+// rank it, it's a `Candidate`. Only the chosen one is worked out into a whole `Plan`.
 import ./cost { Prices }
 import ./forecast { Effort }
 import ./plan { Draft, Plan, Request }
@@ -8,7 +11,7 @@ import ./traps { AtLeastOne, Resources }
 // Includes both ends.
 pub data Range { low: AtLeastOne, high: AtLeastOne } where low <= high
 
-// The plans to choose among, and what they're charged.
+// The traps and places to choose among, and what they're charged.
 pub data Choices { traps: Range, places: Range, prices: Prices }
 
 pub data Search {
@@ -17,9 +20,9 @@ pub data Search {
   plan: Plan,               // For that request.
 }
 
-// Each plan has its own traps and places, and takes all the rest from the request.
+// Each candidate has its own traps and places, and takes all the rest from the request.
 pub fn Search.new(request: Request, choices: Choices) -> Search {
-  // Every plan in the ranges is listed once, and no other is, with the figures of that plan alone.
+  // Every pair in the ranges is listed once, and no other is, with the figures it would have alone.
   claim every resources: Resources {
     result.ranked.count(candidate => candidate.resources == resources)
       == if choices.has(resources) { 1 } else { 0 }
@@ -28,7 +31,7 @@ pub fn Search.new(request: Request, choices: Choices) -> Search {
   claim every candidate in result.ranked { is_accurate(candidate, request, choices.prices) }
   claim is_ranked(result.ranked)
 
-  // The plan that's reported is the first.
+  // The plan that's reported is the first candidate's.
   claim result.ranked.size > 0
     and result.request == with_resources(request, result.ranked[0].resources)
     and result.plan.outlook == result.ranked[0].outlook
@@ -40,15 +43,15 @@ pub fn Search.new(request: Request, choices: Choices) -> Search {
     }
   }
 
-  // The leader's draft is kept, so that no plan is worked out twice.
+  // The leader's draft is kept, so that its evenings aren't worked out twice.
   var ranked = List<Candidate>(), leader: Draft? = none
-  plans = choices.all()
-  for at, resources in plans {
+  pairs = choices.pairs()
+  for at, resources in pairs {
     invariant every listed: Resources {
-      ranked.count(candidate => candidate.resources == listed) == plans[..at].count_of(listed)
+      ranked.count(candidate => candidate.resources == listed) == pairs[..at].count_of(listed)
     }
 
-    // Each plan goes in with its own figures.
+    // Each candidate goes in with its own figures.
     invariant every candidate in ranked { is_accurate(candidate, request, choices.prices) }
 
     // The list is in order after each one, so it needs no sorting at the end.
@@ -72,7 +75,7 @@ spec fn Choices.has(self, resources: Resources) -> Bool {
   @traps.low <= resources.traps <= @traps.high and @places.low <= resources.places <= @places.high
 }
 
-// True if the candidate has the evenings and the exact figures of its own plan.
+// True if the candidate has the evenings and the exact figures that it would have alone.
 spec fn is_accurate(candidate: Candidate, request: Request, prices: Prices) -> Bool {
   alone = with_resources(request, candidate.resources)
   alone.plans_for(candidate.outlook.evenings)
@@ -81,14 +84,14 @@ spec fn is_accurate(candidate: Candidate, request: Request, prices: Prices) -> B
     and prices.is_total(candidate.cost, candidate.resources, candidate.outlook)
 }
 
-fn Choices.all(self) -> List<Resources> {
+fn Choices.pairs(self) -> List<Resources> {
   claim every resources: Resources {
     result.count_of(resources) == if @has(resources) { 1 } else { 0 }
   }
 
   var found = List<Resources>()
   for traps in @traps.low..=@traps.high {
-    // Every plan with fewer traps has been listed.
+    // Every pair with fewer traps has been listed.
     invariant @has_all_before(found, traps, @places.low)
 
     for places in @places.low..=@places.high {
@@ -101,7 +104,7 @@ fn Choices.all(self) -> List<Resources> {
   found
 }
 
-// True if `found` has each plan with fewer traps, or as many and fewer places, once, and no others.
+// True if `found` has each pair with fewer traps, or as many and fewer places, once, and no others.
 spec fn Choices.has_all_before(self, found: [Resources], traps: Int, places: Int) -> Bool {
   every resources: Resources {
     is_earlier = resources.traps < traps or (resources.traps == traps and resources.places < places)

@@ -1,7 +1,7 @@
 import ./percent { Percent }
 import ./samples { Evenings, ExtraTrapsOrPlaces, Sample }
 
-test "each plan is listed once with its own figures, and the first is the one that's planned" (
+test "each pair is listed once with its own figures, and the first is the one that's planned" (
   sample: Sample,
   chance: Percent,
   evenings: Evenings?,
@@ -36,6 +36,6 @@ test "a range can end at the largest number" {
   most = Int.max_value()
   top = Range { low: most - 1, high: most }
   prices = Prices { trap: cost.free, evening: cost.free, unused: cost.free }
-  expect Choices { traps: top, places: top, prices }.all().map(pair => (pair.traps, pair.places))
+  expect Choices { traps: top, places: top, prices }.pairs().map(pair => (pair.traps, pair.places))
     == [(most - 1, most - 1), (most - 1, most), (most, most - 1), (most, most)]
 }

@@ -1,6 +1,5 @@
 // Puts a search into words.
 import unicode
-import ./forecast { Effort }
 import ./ranking { Candidate }
 import ./report
 import ./search { Search }
@@ -14,7 +13,8 @@ pub fn text(search: Search, is_exact: Bool) -> Text {
   }
 
   chosen = search.ranked[0]
-  sections.push(choice(chosen, search.request.effort) + saving(search))
+  as_needed = search.request.effort.books_as_needed
+  sections.push(choice(chosen, as_needed) + almost_as_close_line(search.ranked, as_needed))
   sections.push(report.text(search.request, search.plan, is_exact))
   exact_cost = if is_exact { "  Expected cost: {chosen.cost.exact_text()}\n" } else { "" }
   sections.join("\n") + exact_cost
@@ -40,19 +40,19 @@ fn row(candidate: Candidate) -> List<Text> {
   ]
 }
 
-fn choice(chosen: Candidate, effort: Effort) -> Text {
+fn choice(chosen: Candidate, books_as_needed: Bool) -> Text {
   merit = if chosen.qualifies { "Cheapest" } else { "Closest" }
   """
-    {merit} plan: {report.resources_text(effort)}.
+    {merit} plan: {report.resources_text(chosen.resources, books_as_needed)}.
       Expected evenings held: {chosen.outlook.held.decimal_text()}
       Expected cost: {chosen.cost.decimal_text()}
 
     """
 }
 
-// Returns a line for a plan that's almost as close for less, and otherwise nothing.
-fn saving(search: Search) -> Text {
-  other = ranking.almost_as_close(search.ranked) else return ""
-  resources = report.resources_text(Effort { ..search.request.effort, resources: other.resources })
+// Returns nothing if no candidate is almost as close for less.
+fn almost_as_close_line(ranked: [Candidate], books_as_needed: Bool) -> Text {
+  other = ranking.almost_as_close(ranked) else return ""
+  resources = report.resources_text(other.resources, books_as_needed)
   "  Almost as close for less: {resources}, at {other.cost.decimal_text()}.\n"
 }

@@ -55,9 +55,9 @@ proof fn rounding_keeps_order(low: Fraction, high: Fraction) {
   }
 }
 
-// So if the cheapest of some plans shows no saving, none of them does.
-proof fn none_prints_lower(plans: [Candidate], cheapest: Candidate) {
-  claim every other in plans {
+// So if the cheapest of some candidates shows no saving, none of them does.
+proof fn none_prints_lower(candidates: [Candidate], cheapest: Candidate) {
+  claim every other in candidates {
     cheapest.cost.is_above(other.cost)
       or cheapest.cost.as_rounded_average() <= other.cost.as_rounded_average()
   } by {
