@@ -45,6 +45,14 @@ pub fn Count.int(self) -> Int {
   @number.to_int() else panic("the count is within a limit")
 }
 
+// The same, where that limit makes it a Size.
+pub fn Count.size(self) -> Size {
+  proved require 0 <= @value() <= Size.largest()
+  claim result == @value()
+
+  @int()
+}
+
 // Returns the count as an ordinary number, or none if it isn't from 0 to the limit.
 pub fn Count.up_to(self, limit: Size) -> Size? {
   claim (result is not none) == (0 <= @value() <= limit)

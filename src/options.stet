@@ -92,8 +92,8 @@ pub fn Options.request(self) -> Request {
   excesses = limits.excesses(self)
   if not excesses.is_empty() { fail refusal(excesses.join("; ")) }
 
-  bold = @bold.int()
-  shy = @shy.int()
+  bold = @bold.size()
+  shy = @shy.size()
   bold_neutered =
     @bold_neutered.up_to(bold) else fail refusal("--bold-neutered is more than --bold")
   shy_neutered = @shy_neutered.up_to(shy) else fail refusal("--shy-neutered is more than --shy")
@@ -119,8 +119,8 @@ pub fn Options.request(self) -> Request {
   Request {
     effort,
     chance: @chance,
-    max_evenings: @max_evenings.int(),
-    evenings: @evenings.map(evenings => evenings.int()),
+    max_evenings: @max_evenings.size(),
+    evenings: @evenings.map(evenings => evenings.size()),
   }
 }
 
