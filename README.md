@@ -1,17 +1,29 @@
 # The Last Unneutered Cats
 
-Gives the exact odds of catching a colony's remaining unneutered cats while neutered ones keep
-taking the traps. It suggests a number of evenings, and says whether another trap or another evening
-would help more. It can also search for the cheapest numbers of traps and veterinary places.
+This command is for neighbors who look after a colony of street cats and want to get the last of
+them neutered. They borrow humane traps, set them in the evening, and book *veterinary places*. A
+place is an appointment to neuter one cat that's caught that evening, and it goes unused if no cat
+is caught for it.
 
-Build it with `stet build`, and run:
+The last cats are hard to catch, because bold ones that are already neutered keep taking the traps.
+The command works out the exact odds of catching them, suggests a number of evenings, and says
+whether another trap or another evening would help more. It can also search for the cheapest numbers
+of traps and places.
+
+Much of the working is proved, but it starts from one evening's odds, which are only tested.
+"How it's checked", at the end, says which is which.
+
+## Planning the evenings
+Build the command with `stet build`, and then run it from the same folder:
 
     tmp/main --bold 8 --bold-neutered 6 --bold-enters 60 --bold-reenters 80 \
       --shy 4 --shy-neutered 1 --shy-enters 30 --shy-reenters 5 \
       --traps 4 --places 2 --goal 4 --chance 80
 
 That's 8 bold cats, 6 of them neutered. Each tries a trap on 60% of evenings, or 80% once it has been
-caught. The 4 shy cats go from 30% to 5%. It prints:
+caught. There are also 4 shy cats, 1 of them neutered, which go from 30% to 5%. The neighbors have 4
+traps and 2 places for each evening, and want an 80% chance of catching 4 of the 5 unneutered cats.
+The command prints:
 
     Kind  Cats  Neutered  Enters a trap  After a capture
     Bold     8         6            60%              80%
@@ -40,6 +52,10 @@ caught. The 4 shy cats go from 30% to 5%. It prints:
       Odds with one more trap: 91.74%
       Odds with one more evening: 87.42%
 
+So they should allow 8 evenings, and expect about 7 appointments to go unused. If they can borrow a
+fifth trap, that will do more for them than a ninth evening.
+
+## Options
 | Option | Meaning | If it's left out |
 |-|-|-|
 | `--bold`, `--shy` | Cats of that kind, including the neutered ones. At most 200 together | required |
@@ -80,10 +96,9 @@ the start of that evening, whichever is fewer. With 3 places and 5 cats to catch
 while no more than two have been caught, 2 once three have, and 1 once four have. The first evening
 follows this too, and so do the comparison's extra evening and its plan with one more trap.
 
-The places booked and unused go by these bookings. In the first example, the unused appointments
-fall from 7.30 to 5.45, and the report says:
-
-    Each evening: 4 traps and up to 2 veterinary places.
+The places booked and unused go by these bookings. If you add the option to the first example, the
+unused appointments fall from 7.30 to 5.45, and the report says "Each evening: 4 traps and up to 2
+veterinary places."
 
 The odds of the goal stay the same. But a cat beyond the goal has no place and isn't caught, so the
 cats caught can be fewer if `--goal` isn't all of them. In that example they fall from 3.85 to 3.80.
@@ -94,7 +109,14 @@ column shows each plan's number from `--places`, and the chosen plan's line says
 
 ## Another trap or another evening
 The one that gives the higher exact odds of the goal helps more. If the odds with each are exactly
-zero, and not merely <0.01%, the report compares the unneutered cats that you can expect to catch:
+zero, and not merely <0.01%, the report compares the unneutered cats that you can expect to catch.
+Here, a few evenings with 2 places can't be enough for 20 cats:
+
+    tmp/main --bold 10 --bold-enters 65 --bold-reenters 50 \
+      --shy 10 --shy-enters 20 --shy-reenters 5 \
+      --traps 4 --places 2 --evenings 3 --max-evenings 3
+
+The report ends with:
 
     Neither another trap nor another evening brings the goal within reach:
       Odds with one more trap: 0.00%
@@ -110,8 +132,8 @@ figure prints like the loser's, by odds or by cats, its block ends with "The dif
 to show."
 
 ## Choosing the traps and places
-Any range or cost option starts a search, even a range of `3-3` or a cost of 0. A range includes both
-ends, and each pair of traps and places is a plan:
+Any range or cost option starts a search, even a range of `3-3` or a cost of 0. A range includes
+both ends, and each pair of traps and places is a plan:
 
     tmp/main --bold 8 --bold-neutered 6 --bold-enters 60 --bold-reenters 80 \
       --shy 4 --shy-neutered 1 --shy-enters 30 --shy-reenters 5 \
@@ -143,9 +165,17 @@ lowest cost. Remaining ties go to fewer traps, then fewer places. The exact figu
 two that print alike may not tie. The first row is the chosen plan. If none qualifies, it's called
 the "Closest plan", and the exit code is still 0. `--exact` ends with its cost as a fraction.
 
-The closest plan can cost far more for a gain that's too small to show. So of the plans whose odds and
-cats caught both print just like its own, the search finds the one with the lowest exact cost, or the
-first in the table if several tie. If that cost prints lower, the block gets one more line:
+The closest plan can cost far more for a gain that's too small to show. So of the plans whose odds
+and cats caught both print just like its own, the search finds the one with the lowest exact cost,
+or the first in the table if several tie. If that cost prints lower, the block gets one more line.
+This search asks for certainty, which no plan can give:
+
+    tmp/main --bold 8 --bold-neutered 6 --bold-enters 60 --bold-reenters 80 \
+      --shy 4 --shy-neutered 1 --shy-enters 30 --shy-reenters 5 \
+      --traps 8-12 --places 1-5 --chance 100 --max-evenings 60 \
+      --trap-cost 200 --unused-cost 100
+
+All 25 plans print 99.99% and 5.00 cats, and their table is followed by:
 
     Closest plan: 12 traps and 5 veterinary places.
       Expected evenings held: 5.78
@@ -173,10 +203,10 @@ evenings take a minute and a half.
 evening.** One evening for 200 unneutered cats, with 200 traps and 200 places, had taken 3.2 GB after
 40 minutes, and hadn't finished. Such runs are still accepted.
 
-A run is *large* if the colony starts with more than 50 unneutered cats, counting both kinds, whatever
-`--goal` is. More than 20 are enough if it's a search, even of one plan, or if `--evenings` or
-`--max-evenings` is above 60. Before a large run starts its work, it prints this on standard error,
-and then goes on without asking, even if the line can't be written:
+A run is *large* if the colony starts with more than 50 unneutered cats, counting both kinds,
+whatever `--goal` is. More than 20 are enough if it's a search, even of one plan, or if `--evenings`
+or `--max-evenings` is above 60. Before a large run starts its work, it prints this on standard
+error, and then goes on without asking, even if the line can't be written:
 
     This is a large run. It can take minutes or hours, and gigabytes of memory. Press Ctrl-C to stop it.
 
@@ -184,72 +214,67 @@ That's only a rule of thumb. **Other runs can be slow too,** and a large one may
 can be with a goal or a chance of 0.
 
 ## How it's checked
-The odds of each catch on a single evening are only tested. The proofs start from those odds, so
-"exact" below means exact if they're right. The proofs are about runs that finish.
+**The odds of each catch on a single evening are only tested.** The proofs start from those odds, so
+"exact" below means exact if they're right. The proofs are also only about runs that finish. That a
+run finishes without a panic is only tested.
 
-**Proved:**
-- An evening catches no more unneutered cats than remain, than there are traps, or than there are
-  places booked for it.
-- Every way that the traps can fill is considered. In none do they hold more cats than came, or more
-  than there are traps.
-- Every evening that's held books `--places`, or with `--book-as-needed`, what the goal still needs
-  if that's fewer. With the option, no cat beyond the goal is caught.
-- The numbers of bold and shy cats never change.
-- A plan's odds, cats caught, evenings held, places booked and places unused are exact, for every
-  number of evenings. src/exact.stet defines them.
-- Those figures are rounded correctly: odds down to a hundredth of a percent, or to <0.01% if they're
-  that small but not zero, and averages to the nearest hundredth.
-- The odds never fall as evenings are added.
-- The suggestion is the fewest evenings whose odds reach the chance. There's none only if every
-  number within the limit falls short.
-- Whether another trap or another evening helps more is decided correctly, from the exact odds of the
-  plan as it is and with each addition.
-- The cats caught are compared too just when the odds with each addition are exactly zero, so that
-  never hides a chance of the goal. That comparison is decided correctly, from exact figures.
-- A search ranks every plan in the ranges once, and no other. Each has the evenings and the exact
-  figures that it would have alone, and qualifies just when its odds reach the chance.
-- Each plan's cost is exact.
-- Plans are ranked as "Choosing the traps and places" says, and the first is chosen. No qualifying
-  plan costs less, and a plan that falls short is chosen only if all do.
-- A plan is found to be almost as close just when the chosen one falls short, and another prints the
-  same odds and cats caught and a lower cost. The one that's found does so, no such plan costs less,
-  and it's the first of any that tie. Putting it into its line is only tested.
-- Nothing is worked out for more than 200 cats, for `--evenings` or `--max-evenings` above 365, or
-  for more than 100 plans.
-- A large run prints a message on standard error, once, before any plan is worked out. No other run
-  prints it, and nor does a command that's refused. Its words are only tested.
-- Once the options have been read, any range or cost starts a search, and nothing else does.
-- If each option is valid by itself, a command is refused only for being beyond the limits, or for
-  having more neutered cats than cats, or a goal above the unneutered ones.
-- Once they've been read, your numbers of cats, evenings, traps and places are used unchanged, and so
-  are your goal, costs and way of booking. For your percentages, that's only tested.
+`stet prove --thorough` checks the proofs, and `stet test --thorough --scripts` runs the tests.
 
-**Checked on every run:** the odds of each evening's possible catches add up to exactly one. If they
-didn't, the command would stop without a report. Two more rules are proved from that check:
-- A plan's odds are between 0 and 1.
-- The expected unused appointments are never negative.
+### One evening
+It's proved that an evening catches no more unneutered cats than remain, or than it has traps or
+booked places. It's also proved that every way that the traps can fill is considered, and that in
+none do they hold more cats than came, or than there are traps.
 
-**Only tested:**
-- The odds of each catch on one evening. They have to equal those of a model that follows each cat,
-  for up to five cats, and of one that keeps a tally, for generated colonies of up to 14 and a fixed
-  one of 20. That includes evenings that book fewer than `--places`. Whole forecasts are also
-  compared with a simulation of 18 cats and a formula for 100.
-- That `--book-as-needed` keeps the odds of the goal and the evenings held, and leaves no more
-  places unused, for generated colonies of up to 36 cats.
-- Reading the options, their defaults, and a refusal's message and exit code, with numbers of up to
-  100,001 digits. Reading includes refusing an option that isn't valid by itself, such as a negative
-  count, a cost with three decimals or a range that runs backward.
-- That a large run's warning arrives while it's still working, and that the run goes on if standard
-  error is closed, is on a full disk or has lost its reader.
-- That `--chance` and each kind's `--…-enters` and `--…-reenters` are used unchanged, and for the
-  right cats.
-- The report's words for the suggestion and the verdicts, when it says that a difference is too small
-  to show, which figure goes where, how far the table runs, and the lowest terms that `--exact`
-  prints. For generated options with up to five cats, every line has to match a report that's
-  written from the cat-by-cat model.
-- How a search is printed: its tables, its words, the "Almost as close for less" line, and that the
-  report after them is the chosen plan's. For generated searches with up to five cats and 16 plans,
-  every line has to match the cat-by-cat model, which counts the evenings held for itself.
-- That small colonies take little memory, even over more evenings than the command accepts. Large
-  ones can take gigabytes, as "Limits" says.
-- That a run finishes without a panic.
+The odds of those catches are tested against two slow models, even for evenings that book fewer
+than `--places`. One follows each of up to five cats, and the other keeps a tally of up to 20. Every
+run also checks that an evening's odds add up to exactly one, and would stop without a report if
+they didn't.
+
+### A plan
+These are proved:
+- The odds, cats caught, evenings held, places booked and places unused are exact, as src/exact.stet
+  defines them, and are rounded as "What it assumes" says.
+- The numbers of bold and shy cats never change, and the odds never fall as evenings are added.
+  Thanks to the check on every run, the odds are between 0 and 1, and the unused places are never
+  negative.
+- Each evening books `--places`, or with `--book-as-needed`, what the goal still needs if that's
+  fewer. With the option, no cat beyond the goal is caught.
+- The suggestion is the fewest evenings that reach the chance, and there's none only if every number
+  within the limit falls short.
+- Another trap and another evening are compared correctly by their exact odds, and also by their
+  exact catches just when both of those odds are zero.
+
+It's only tested that `--book-as-needed` keeps the odds of the goal and the evenings held, and leaves
+no more places unused, for colonies of up to 36 cats. Whole forecasts are also tested against a
+simulation of 18 cats and a formula for 100.
+
+### A search
+These are proved:
+- Every plan in the ranges is ranked once, and no other is. Each has an exact cost and the evenings
+  and figures that it would have alone, and qualifies just when its odds reach the chance.
+- The order is the one in "Choosing the traps and places", and the first plan is chosen. So no
+  qualifying plan costs less, and a plan that falls short is chosen only if all do.
+- The plan that's almost as close for less is the one that's described there, and it's always found
+  if there is one.
+
+### The options and the limits
+These are proved, once each option has been read and is valid by itself:
+- A command is refused just if it's beyond the limits, or has more neutered cats than cats, or a goal
+  above the unneutered ones. Nothing is worked out beyond the limits on cats, evenings and plans.
+- Any range or cost starts a search, and nothing else does.
+- Your counts, goal, costs and way of booking are used unchanged.
+- A large run prints one message on standard error before any plan is worked out. No other run does,
+  and nor does a command that's refused.
+
+Reading the options is only tested, along with their defaults, the refusals' words, order and exit
+code, and that your percentages are used unchanged and for the right cats. So are the warning's
+words, that it arrives while the run is working, and that the run goes on if it can't be written.
+
+### What's printed
+The wording and layout of reports and searches are only tested. That includes which figure goes
+where, how far a table runs, the lowest terms of `--exact`, the lines "The difference is too small
+to show" and "Almost as close for less", and that a search ends with the chosen plan's report. For
+generated commands with up to five cats and 16 plans, every line has to match the cat-by-cat model.
+
+It's also only tested that small colonies take little memory. Large ones can take gigabytes, as
+"Limits" says.
